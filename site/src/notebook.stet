@@ -1,0 +1,113 @@
+// The notebook: the sniffs so far, and all that follows from them. It never sees the truth.
+import ./smell { Explanation, Group, Person, Role, Verdict, volunteer_count }
+
+pub data Sniff { group: Group, verdict: Verdict }
+
+pub fn Sniff.agrees_with(self, explanation: Explanation) -> Bool {
+  explanation.verdict_on(@group) == @verdict
+}
+
+// What the notebook can say about one person.
+pub type Standing = cleared | suspected | exposed(Role)
+
+pub type Notebook { pub readonly sniffs: List<Sniff>, pub readonly remaining: List<Explanation> }
+  // The explanations that remain are exactly those that fit every sniff, and none is counted twice.
+  claim every explanation: Explanation { @remaining.has(explanation) == fits(explanation, @sniffs) }
+  claim @remaining.all_distinct(explanation => explanation)
+
+pub spec fn fits(explanation: Explanation, sniffs: [Sniff]) -> Bool {
+  every sniff in sniffs { explanation.verdict_on(sniff.group) == sniff.verdict }
+}
+
+pub fn Notebook.new() -> Notebook {
+  claim result.sniffs.is_empty()
+
+  Notebook { sniffs: [], remaining: all_explanations() }
+}
+
+fn all_explanations() -> List<Explanation> {
+  claim every explanation: Explanation { result.has(explanation) }
+  claim result.all_distinct(explanation => explanation)
+
+  var all = List<Explanation>()
+  for first in 0..volunteer_count {
+    invariant every e: Explanation { all.has(e) == (e.first < first) }
+    invariant all.all_distinct(e => e)
+
+    for second in first + 1..volunteer_count {
+      invariant every e: Explanation { all.has(e) == ((e.first, e.second) < (first, second)) }
+      invariant all.all_distinct(e => e)
+
+      for cologne in 0..volunteer_count {
+        invariant every e: Explanation {
+          all.has(e) == ((e.first, e.second, e.cologne) < (first, second, cologne))
+        }
+
+        invariant all.all_distinct(e => e)
+
+        if cologne != first and cologne != second {
+          all.push(Explanation { first, second, cologne })
+        }
+      }
+    }
+  }
+
+  all
+}
+
+pub fn Notebook.record(edit self, sniff: Sniff) {
+  claim @sniffs == old @sniffs + [sniff]
+
+  @remaining = @remaining.filter(explanation => sniff.agrees_with(explanation))
+  @sniffs.push(sniff)
+}
+
+// How many of the remaining explanations give this person this role.
+pub fn Notebook.count_naming(self, person: Person, role: Role) -> Size {
+  @remaining.count(explanation => explanation.names(person, role))
+}
+
+pub fn Notebook.standing(self, person: Person) -> Standing {
+  // A person is cleared exactly when no explanation that fits the sniffs implicates them.
+  claim (result == :cleared) == (every explanation: Explanation {
+    if fits(explanation, @sniffs) {
+      person != explanation.first and person != explanation.second and person != explanation.cologne
+    }
+  })
+
+  // A person is exposed only if every explanation that fits gives them that role.
+  claim if result is :exposed(role) {
+    every explanation: Explanation {
+      if fits(explanation, @sniffs) { explanation.names(person, role) }
+    }
+  }
+
+  if Role.all.all(role => @count_naming(person, role) == 0) { return :cleared }
+  for role in Role.all {
+    if @count_naming(person, role) == @remaining.size { return :exposed(role) }
+  }
+
+  :suspected
+}
+
+// The positions of the sniffs that rule this explanation out.
+pub fn Notebook.objections_to(self, explanation: Explanation) -> List<Int> {
+  var positions = List<Int>()
+  for position, sniff in @sniffs {
+    if not sniff.agrees_with(explanation) { positions.push(position) }
+  }
+
+  positions
+}
+
+// How many explanations remained at the start, and after each sniff.
+pub fn Notebook.progress(self) -> List<Size> {
+  var replayed = Notebook()
+  var counts: List<Size> = [replayed.remaining.size]
+  for sniff in @sniffs {
+    replayed.record(sniff)
+    counts.push(replayed.remaining.size)
+  }
+
+  counts
+}

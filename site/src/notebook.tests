@@ -1,0 +1,47 @@
+import ./smell { everyone }
+
+fn notebook_of(sniffs: [(List<Person>, Verdict)]) -> Notebook {
+  var notebook = Notebook()
+  for (people, verdict) in sniffs { notebook.record(Sniff { group: Group.of(people), verdict }) }
+  notebook
+}
+
+test "a blank notebook has 20 wearers times 171 pairs, and suspects everyone" {
+  notebook = Notebook()
+  expect notebook.remaining.size == 3420
+  expect everyone().all(person => notebook.standing(person) == :suspected)
+  expect notebook.count_naming(19, :stinker) == 342
+  expect notebook.count_naming(19, :cologne) == 171
+}
+
+test "passing in company clears nobody, since the cologne may have been there" {
+  notebook = notebook_of([([0, 1], :passes)])
+  expect notebook.standing(0) == :suspected
+
+  // If 0 stinks then 1 wears the cologne, and any of the other 18 is the second stinker.
+  expect notebook.count_naming(0, :stinker) == 18
+}
+
+test "passing alone rules out a failed deodorant, but not the cologne" {
+  notebook = notebook_of([([0], :passes)])
+  expect notebook.count_naming(0, :stinker) == 0
+  expect notebook.standing(0) == :suspected
+}
+
+test "someone who passes alone and then stands in a stink is cleared" {
+  notebook = notebook_of([([0], :passes), ([0, 1, 2], :stinks)])
+  expect everyone().filter(person => notebook.standing(person) == :cleared) == [0]
+}
+
+test "a stinker is exposed by stinking alone, and the wearer by masking them" {
+  notebook = notebook_of([([4], :stinks), ([4, 9], :passes)])
+  expect notebook.standing(4) == :exposed(:stinker)
+  expect notebook.standing(9) == :exposed(:cologne)
+  expect notebook.progress() == [3420, 342, 18]
+}
+
+test "the objections are the sniffs that would have gone the other way" {
+  notebook = notebook_of([([4], :stinks), ([5], :passes), ([4, 9], :passes)])
+  expect notebook.objections_to(Explanation { first: 4, second: 6, cologne: 9 }) == []
+  expect notebook.objections_to(Explanation { first: 4, second: 5, cologne: 8 }) == [1, 2]
+}
