@@ -1,0 +1,124 @@
+// One game: a hidden truth, up to a dozen sniffs, one accusation and a report.
+import random
+import ./notebook { Notebook, Sniff, fits }
+import ./smell { Explanation, Group, Person, everyone }
+
+pub const sniff_limit = 12
+
+pub type CaseNumber = Int where 1 <= it <= 99_999
+
+pub type Outcome = proved | lucky | wrong
+
+pub data Report {
+  outcome: Outcome,
+  truth: Explanation,
+  accusation: Explanation,
+  // Some other explanation than the truth that fits every sniff, if there is one.
+  rival: Explanation?,
+}
+
+// The truth is private, so the page learns it only from the report, after the accusation.
+pub type Trial {
+  truth: Explanation,
+  pub readonly notebook: Notebook,
+  pub readonly accusation: Explanation?,
+}
+  // The judge never gives a false verdict, and never sniffs more than a dozen times.
+  claim fits(@truth, @notebook.sniffs)
+  claim @notebook.sniffs.size <= 12
+
+pub fn Trial.new(truth: Explanation) -> Trial {
+  claim result.truth == truth and result.notebook.sniffs.is_empty() and result.accusation is none
+
+  Trial { truth, notebook: Notebook(), accusation: none }
+}
+
+// The same number always has the same culprits, so that a case can be shared.
+pub fn culprits_of(number: CaseNumber) -> Explanation {
+  var rng = random.new(number)
+  [one, other, cologne] = rng.sample(everyone(), 3) else panic("there are over three volunteers")
+  Explanation.naming(one, other, cologne) else panic("a sample has nobody twice")
+}
+
+pub fn Trial.sniffs_left(self) -> Int { sniff_limit - @notebook.sniffs.size }
+
+// Returns false if the nose is spent, the case is closed or the booth is empty.
+pub fn Trial.sniff(edit self, group: Group) -> Bool {
+  claim result
+    == (old @notebook.sniffs.size < 12 and old @accusation is none and not group.is_empty())
+  claim if result {
+    @notebook.sniffs == old @notebook.sniffs + [Sniff { group, verdict: @truth.verdict_on(group) }]
+  } else {
+    identical(self, old self)
+  }
+
+  claim @truth == old @truth and @accusation == old @accusation
+
+  if @sniffs_left() == 0 or @accusation is not none or group.is_empty() { return false }
+  @notebook.record(Sniff { group, verdict: @truth.verdict_on(group) })
+  true
+}
+
+// Only the first accusation counts.
+pub fn Trial.accuse(edit self, accusation: Explanation) {
+  claim @accusation == some(old @accusation else accusation)
+  claim @truth == old @truth and identical(@notebook, old @notebook)
+
+  if @accusation is none { @accusation = accusation }
+}
+
+pub fn Trial.report(self) -> Report? {
+  claim (result is none) == (@accusation is none)
+  claim if result is some(report) {
+    report.truth == @truth and some(report.accusation) == @accusation
+  }
+
+  claim if result is some(report) {
+    match report.outcome {
+      :proved => report.accusation == @truth and is_only_fit(@truth, @notebook.sniffs)
+      :lucky => report.accusation == @truth and not is_only_fit(@truth, @notebook.sniffs)
+      :wrong => report.accusation != @truth
+    }
+  }
+
+  claim if result is some(report) {
+    match report.rival {
+      some(rival) => rival != @truth and fits(rival, @notebook.sniffs)
+      none => is_only_fit(@truth, @notebook.sniffs)
+    }
+  }
+
+  accusation = try @accusation
+  rival = @notebook.remaining.first_where(explanation => explanation != @truth)
+  outcome: Outcome = if accusation != @truth {
+    :wrong
+  } else if rival is none {
+    :proved
+  } else {
+    :lucky
+  }
+
+  Report { outcome, truth: @truth, accusation, rival }
+}
+
+spec fn is_only_fit(explanation: Explanation, sniffs: [Sniff]) -> Bool {
+  every other: Explanation { fits(other, sniffs) == (other == explanation) }
+}
+
+// The harms that must never happen, whatever was sniffed.
+pub proof fn no_miscarriage_of_justice(trial: Trial, person: Person) {
+  // A culprit is never cleared.
+  claim if trial.truth.names(person, :stinker) or trial.truth.names(person, :cologne) {
+    trial.notebook.standing(person) != :cleared
+  }
+
+  // Nobody is exposed as something that they aren't.
+  claim if trial.notebook.standing(person) is :exposed(role) { trial.truth.names(person, role) }
+}
+
+// A player who sees that one explanation is left, and names it, is never told that it was luck.
+pub proof fn last_explanation_is_proof(trial: Trial) {
+  claim if trial.report() is some(report) {
+    (report.outcome == :proved) == (trial.notebook.remaining == [report.accusation])
+  }
+}

@@ -1,0 +1,57 @@
+const truth = Explanation { first: 4, second: 11, cologne: 9 }
+
+fn trial_after(groups: [List<Person>]) -> Trial {
+  var trial = Trial(truth)
+  for people in groups { expect trial.sniff(Group.of(people)) }
+  trial
+}
+
+fn outcome_after(groups: [List<Person>], accusation: Explanation) -> Outcome? {
+  var trial = trial_after(groups)
+  trial.accuse(accusation)
+  trial.report()?.outcome
+}
+
+test "the right names are proved only when nothing else fits" {
+  expect outcome_after([[4], [11], [4, 9]], truth) == some(:proved)
+  expect outcome_after([[4], [11], [4, 9, 10]], truth) == some(:lucky)
+  expect outcome_after([], truth) == some(:lucky)
+}
+
+test "the right three people in the wrong roles are a wrong accusation" {
+  expect outcome_after([], Explanation { first: 4, second: 9, cologne: 11 }) == some(:wrong)
+}
+
+test "a wrong accusation is wrong even when the notebook had the proof" {
+  expect outcome_after([[4], [11], [4, 9]], Explanation { ..truth, cologne: 10 }) == some(:wrong)
+}
+
+test "the nose gives out after a dozen sniffs, and isn't spent on an empty booth" {
+  var trial = Trial(truth)
+  expect not trial.sniff(Group())
+  for person in 0..12 { expect trial.sniff(Group.of([person])) }
+  expect trial.sniffs_left() == 0
+  expect not trial.sniff(Group.of([12]))
+}
+
+test "a closed case takes no more sniffs or accusations" {
+  var trial = Trial(truth)
+  expect trial.report() is none
+  trial.accuse(Explanation { ..truth, cologne: 10 })
+  trial.accuse(truth)
+  expect not trial.sniff(Group.of([4]))
+  expect trial.report()?.outcome == some(:wrong)
+}
+
+test "everyone gets each role about equally often" {
+  var truths = List<Explanation>()
+  for number in 1..=4000 { truths.push(culprits_of(number)) }
+  for person in everyone() {
+    expect 320 < truths.count(it => it.names(person, :stinker)) < 480
+    expect 150 < truths.count(it => it.names(person, :cologne)) < 250
+  }
+}
+
+// Saved games and shared links hold only the number, so these must never change.
+expect culprits_of(1) == Explanation { first: 10, second: 14, cologne: 12 }
+expect culprits_of(2) == Explanation { first: 2, second: 14, cologne: 5 }
