@@ -1,0 +1,15 @@
+// Steps that the page tests share.
+import test_tabs { BrowserTab, open_tab, wait }
+
+// In case 2, Cleo and Otto are the stinkers, and Femi wears the cologne.
+pub fn open_case_two() -> BrowserTab { open_tab("/?case=2") }
+
+pub fn pick(tab: BrowserTab, names: Str) {
+  for name in names.words() { tab.click(name) }
+}
+
+pub fn sniff(tab: BrowserTab, names: Str) {
+  pick(tab, names)
+  tab.click("Sniff")
+  wait(2s)
+}
