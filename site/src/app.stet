@@ -1,6 +1,7 @@
 import ./court
 import ./lineup { Lineup }
 import ./sniff_bar { SniffBar }
+import ./stage { Stage }
 
 view Page() {
   <div class="game light">
@@ -10,9 +11,7 @@ view Page() {
     </header>
     <main>
       <div class="courtroom sheet">
-        <p class="speech" role="status">
-          if court.reaction is some(sniff) { "It {sniff.verdict.name}." }
-        </p>
+        <Stage/>
         <div class="desk">
           <p class="sniffs-left">"{court.trial.sniffs_left().with_noun("sniff", "sniffs")} left"</p>
           <Lineup/>

@@ -1,5 +1,6 @@
 // The state of the game on the screen, and everything that the player can do to it.
 import router
+import ./acting
 import ./smell { Group, Person }
 import ./trial { CaseNumber, Trial, culprits_of }
 
@@ -19,6 +20,17 @@ pub live reaction = if @is_reacting { @notebook.sniffs.last() } else { none }
 pub live is_sniffing = sniff.running
 pub live can_fill_booth = @trial.sniffs_left() > 0 and not @is_sniffing
 pub live can_sniff = @can_fill_booth and not @booth.is_empty()
+
+pub live act = if @is_sniffing {
+  acting.inhaling
+} else if @reaction is some(latest) {
+  acting.reacting_to(latest.verdict, @notebook.sniffs)
+} else {
+  acting.between_sniffs(@notebook.sniffs)
+}
+
+// A group stays on the stage to hear its verdict.
+pub live on_stage = @reaction?.group else @booth
 
 fn linked_number() -> CaseNumber? { CaseNumber.of(try (try router.query("case")).to_int()) }
 

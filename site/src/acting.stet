@@ -1,0 +1,66 @@
+// How the judge acts and what he says. It depends only on what the player already knows, so no
+// wince gives away how many stinkers there are, or whether the cologne was there.
+import ./notebook { Sniff }
+import ./smell { Verdict }
+
+pub type Mood = waiting | sniffing | relieved | wincing | gagging | fainting
+
+// The headline is in plain words, and the remark is the judge's own.
+pub data Act { mood: Mood, headline: Text, remark: Text }
+
+const winces: List<Mood> = [:wincing, :gagging, :fainting]
+
+const complaints: List<Text> = [
+  "Objection! My eyes are watering.",
+  "Onions. Old ones. Kept in a gym bag.",
+  "Tell my family that I served with honor.",
+  "That is contempt of nostril.",
+  "I can taste it. Why can I taste it?",
+  "The court will take a short lie-down.",
+  "Forty years on the bench, for this.",
+  "Strike that from the record, and from my memory.",
+  "I see a bright light. It smells of cabbage.",
+  "The wallpaper is coming off.",
+  "Bailiff, open a window. Open the wall.",
+  "Bury me upwind.",
+]
+
+const compliments: List<Text> = [
+  "Either they are all fresh, or the cologne is covering for someone.",
+  "A spring meadow. Or a very good lawyer.",
+  "Nothing to declare. Which is just what the cologne would want.",
+  "Clean laundry, as far as this nose can tell.",
+  "Delightful. Suspiciously so, perhaps.",
+  "I could stay here all afternoon.",
+]
+
+pub const inhaling = Act { mood: :sniffing, headline: "Arms up!", remark: "Snnnnnnnnnfff…" }
+
+// The reaction to the latest of these sniffs, which changes each time that a verdict is repeated.
+pub fn reacting_to(verdict: Verdict, sniffs: [Sniff]) -> Act {
+  repeats = max(sniffs.count(sniff => sniff.verdict == verdict) - 1, 0)
+  match verdict {
+    :stinks => Act {
+      mood: winces[repeats % winces.size],
+      headline: "It stinks!",
+      remark: complaints[repeats % complaints.size],
+    }
+    :passes => Act {
+      mood: :relieved,
+      headline: "It passes.",
+      remark: compliments[repeats % compliments.size],
+    }
+  }
+}
+
+pub fn between_sniffs(sniffs: [Sniff]) -> Act {
+  if sniffs.is_empty() {
+    return Act {
+      mood: :waiting,
+      headline: "Name all three.",
+      remark: "Two of these people stink. A third wears a cologne so strong that any group with them in it passes. Send me groups to sniff.",
+    }
+  }
+
+  Act { mood: :waiting, headline: "Next group.", remark: "The nose is ready when you are." }
+}

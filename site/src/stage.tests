@@ -1,0 +1,39 @@
+import test_tabs { BrowserTab, css, wait }
+import ./playing { open_case_two, pick, sniff }
+
+with test_tabs
+
+fn scene(tab: BrowserTab) -> Text { tab.attribute(css(".stage"), "aria-label") else "" }
+
+test "the judge sniffs, and then winces at the group that was sent in" {
+  tab = open_case_two()
+  pick(tab, "Cleo Ada")
+  expect scene(tab) == "The judge is waiting. In the booth: Ada and Cleo."
+  tab.click("Sniff")
+  expect scene(tab) == "The judge is sniffing. In the booth: Ada and Cleo."
+  wait(2s)
+  expect scene(tab) == "The judge is wincing. In the booth: Ada and Cleo."
+  expect tab.count(css(".occupant")) == 2 and tab.texts(css(".sign")) == ["stinks"]
+  pick(tab, "Bo")
+  expect scene(tab) == "The judge is waiting. In the booth: Bo."
+}
+
+test "each stink gets a new reaction" {
+  tab = open_case_two()
+  for mood in ["wincing", "gagging", "fainting", "wincing"] {
+    sniff(tab, "Otto")
+    expect tab.count(css(".judge.{mood}")) == 1
+  }
+}
+
+fn reaction_to(names: Str) -> (Text, Text?) {
+  tab = open_case_two()
+  sniff(tab, names)
+  (tab.texts(css(".speech")).join(""), tab.attribute(css(".judge"), "class"))
+}
+
+test "the acting gives away nothing but the verdict" {
+  expect reaction_to("Ada Bo") == reaction_to("Cleo Femi")
+  expect reaction_to("Ada Cleo") == reaction_to("Otto Cleo")
+  expect reaction_to("Ada Bo") != reaction_to("Ada Cleo")
+}
