@@ -26,7 +26,7 @@ html { background: var(--wall) }
 body { background: radial-gradient(120% 100% at 50% 0, #215553, transparent 80%) }
 
 .game { max-width: 1380px; margin: auto; padding: 0 20px 20px; background: none; color: var(--ink) }
-.game > main { display: grid; gap: 18px; align-items: start; padding: 0 }
+.game > main { display: grid; grid-template-columns: minmax(0, 1fr); gap: 18px; align-items: start; padding: 0 }
 
 .masthead { display: flex; flex-wrap: wrap; align-items: center; gap: 2px 16px; padding: 10px 0; color: var(--paper) }
 .masthead h1 { margin: 0; font-size: 1.85rem; font-weight: 700; letter-spacing: -0.01em }
@@ -34,6 +34,15 @@ body { background: radial-gradient(120% 100% at 50% 0, #215553, transparent 80%)
 
 .sheet { border-radius: 14px; background: var(--paper); box-shadow: 0 6px 24px #0005; overflow: clip }
 .desk { display: grid; gap: 10px; padding: 10px 14px 0 }
+
+.desk-top { display: flex; flex-wrap: wrap; align-items: center; justify-content: space-between; gap: 6px 14px }
+.sniffs-left { margin: 0; font: 700 1.1rem var(--font-heading) }
+
+/* Whatever has a role or a verdict takes its colors from these. */
+.stinker, .stinks { --tone: var(--stink); --tone-ink: var(--stink-ink) }
+.cologne { --tone: var(--cologne); --tone-ink: var(--cologne-ink) }
+.passes { --tone: var(--fresh); --tone-ink: var(--fresh-ink) }
+.tag { padding: 1px 7px; border-radius: 6px; background: var(--tone); color: var(--ink); font-weight: 700; white-space: nowrap }
 
 /* The bar stays in reach when the window is too short for the whole courtroom. */
 .action-bar {
@@ -60,6 +69,10 @@ body { background: radial-gradient(120% 100% at 50% 0, #215553, transparent 80%)
 }
 .main-action:enabled:hover { background: #ffd25e }
 .main-action:enabled:active { box-shadow: none; translate: 0 3px }
+
+@media (width >= 1040px) {
+  .game > main { grid-template-columns: minmax(0, 1.75fr) minmax(0, 1fr) }
+}
 
 @media (width < 640px) {
   .game { padding: 0 6px 12px }

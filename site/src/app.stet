@@ -1,5 +1,7 @@
+import widgets/tooltips { Tooltips }
 import ./court
-import ./lineup { Lineup }
+import ./lineup { Legend, Lineup }
+import ./notebook_page { NotebookPage }
 import ./sniff_bar { SniffBar }
 import ./stage { Stage }
 
@@ -13,11 +15,18 @@ view Page() {
       <div class="courtroom sheet">
         <Stage/>
         <div class="desk">
-          <p class="sniffs-left">"{court.trial.sniffs_left().with_noun("sniff", "sniffs")} left"</p>
+          <div class="desk-top">
+            <p class="sniffs-left">
+              "{court.trial.sniffs_left().with_noun("sniff", "sniffs")} left"
+            </p>
+            <Legend/>
+          </div>
           <Lineup/>
           <SniffBar/>
         </div>
       </div>
+      <NotebookPage/>
     </main>
+    <Tooltips/>
   </div>
 }

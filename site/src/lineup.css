@@ -25,9 +25,22 @@
   translate: 0 -3px;
 }
 
+.volunteer :global(.portrait) { height: clamp(42px, 8vh, 72px) }
 .name { background: white; font-size: 0.85rem; font-weight: 700; line-height: 1.45; text-align: center }
+
+/* A cleared volunteer fades, but can still be sent in. */
+.cleared :global(.portrait) { filter: grayscale(1); opacity: 0.35 }
+.cleared .name { color: var(--faint-ink) }
+
+.notes { display: flex; font-size: 0.75rem; font-weight: 700; line-height: 1.5; text-align: center }
+.notes > span { flex: 1 }
+.finding { background: var(--tone, var(--fresh)); animation: flash 0.6s }
+.odds { background: color-mix(in srgb, var(--tone) calc(22% + var(--odds) * 0.78), white); transition: background 0.5s }
+.ruled-out { background: white; color: var(--faint-ink); font-weight: 400 }
+@keyframes flash { from { background: white } }
+
+.legend { display: flex; align-items: center; gap: 5px; margin: 0; color: var(--faint-ink); font-size: 0.85rem }
 
 @media (width < 640px) {
   .lineup { grid-template-columns: repeat(5, minmax(0, 1fr)) }
-  .volunteer :global(.portrait) { height: 46px }
 }

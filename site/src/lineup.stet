@@ -2,7 +2,7 @@
 import ./cast { name_of }
 import ./court
 import ./figure { Portrait }
-import ./smell { Person, everyone }
+import ./smell { Person, Role, everyone }
 
 pub view Lineup() {
   <div class="lineup" role="group" aria-label="Volunteers">
@@ -11,14 +11,42 @@ pub view Lineup() {
 }
 
 view Card(person: Person) {
+  live standing = court.notebook.standing(person)
+
   <button
     class="plain volunteer"
+    class.cleared={@standing == :cleared}
+    id="volunteer-{person}"
     aria-label={name_of(person)}
+    aria-describedby="notes-on-{person}"
     aria-pressed={court.booth.has(person)}
     disabled={not court.can_fill_booth}
     on.click={court.toggle(person)}
   >
     <Portrait person={person}/>
     <span class="name">{name_of(person)}</span>
+    <span class="notes" id="notes-on-{person}">
+      match @standing {
+        :cleared => <span class="finding">"Cleared"</span>
+        :exposed(role) => <span class="finding {role.name}">{role.label}</span>
+        :suspected => for role in Role.all { <Odds person={person} role={role}/> }
+      }
+    </span>
   </button>
+}
+
+view Odds(person: Person, role: Role) {
+  live odds = court.notebook.odds(person, role)
+
+  <span class="odds {role.name}" class.ruled-out={@odds == 0} style.--odds="{@odds}%">
+    <span class="sr-only">"{role.label} "</span>
+    if @odds == 0 { "no" } else { "{@odds}%" }
+  </span>
+}
+
+pub view Legend() {
+  <p class="legend">
+    "Odds of "
+    for role in Role.all { <span class="tag {role.name}">{role.name}</span> }
+  </p>
 }

@@ -1,5 +1,6 @@
 // The notebook: the sniffs so far, and all that follows from them. It never sees the truth.
-import ./smell { Explanation, Group, Person, Role, Verdict, volunteer_count }
+import ./percent { percent }
+import ./smell { Explanation, Group, Person, Role, Verdict, everyone, volunteer_count }
 
 pub data Sniff { group: Group, verdict: Verdict }
 
@@ -63,8 +64,17 @@ pub fn Notebook.record(edit self, sniff: Sniff) {
 }
 
 // How many of the remaining explanations give this person this role.
-pub fn Notebook.count_naming(self, person: Person, role: Role) -> Size {
+fn Notebook.count_naming(self, person: Person, role: Role) -> Size {
   @remaining.count(explanation => explanation.names(person, role))
+}
+
+// The percentage of the remaining explanations that give this person this role.
+pub fn Notebook.odds(self, person: Person, role: Role) -> Int {
+  claim (result == 0) == (every explanation: Explanation {
+    if fits(explanation, @sniffs) { not explanation.names(person, role) }
+  })
+
+  percent(@count_naming(person, role), @remaining.size)
 }
 
 pub fn Notebook.standing(self, person: Person) -> Standing {
@@ -88,6 +98,10 @@ pub fn Notebook.standing(self, person: Person) -> Standing {
   }
 
   :suspected
+}
+
+pub fn Notebook.people_who_are(self, standing: Standing) -> List<Person> {
+  everyone().filter(person => @standing(person) == standing)
 }
 
 // The positions of the sniffs that rule this explanation out.

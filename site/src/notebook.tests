@@ -1,5 +1,3 @@
-import ./smell { everyone }
-
 fn notebook_of(sniffs: [(List<Person>, Verdict)]) -> Notebook {
   var notebook = Notebook()
   for (people, verdict) in sniffs { notebook.record(Sniff { group: Group.of(people), verdict }) }
@@ -30,7 +28,7 @@ test "passing alone rules out a failed deodorant, but not the cologne" {
 
 test "someone who passes alone and then stands in a stink is cleared" {
   notebook = notebook_of([([0], :passes), ([0, 1, 2], :stinks)])
-  expect everyone().filter(person => notebook.standing(person) == :cleared) == [0]
+  expect notebook.people_who_are(:cleared) == [0]
 }
 
 test "a stinker is exposed by stinking alone, and the wearer by masking them" {

@@ -8,7 +8,10 @@ pub type Person = Int where 0 <= it < volunteer_count
 pub type Verdict = passes | stinks
 
 // What there is to find out about someone. A stinker is a person whose deodorant has failed.
-pub type Role = stinker | cologne
+pub table Role | label: Str {
+  stinker      | "Stinker"
+  cologne      | "Cologne"
+}
 
 // Any set of volunteers.
 pub type Group { is_in: [Bool; volunteer_count] }
