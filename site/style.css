@@ -33,10 +33,6 @@ body { background: radial-gradient(120% 100% at 50% 0, #215553, transparent 80%)
 .case-number { margin: 0 auto 0 0; color: var(--brass); font: italic 1.1rem var(--font-heading) }
 
 .sheet { border-radius: 14px; background: var(--paper); box-shadow: 0 6px 24px #0005; overflow: clip }
-.desk { display: grid; gap: 10px; padding: 10px 14px 0 }
-
-.desk-top { display: flex; flex-wrap: wrap; align-items: center; justify-content: space-between; gap: 6px 14px }
-.sniffs-left { margin: 0; font: 700 1.1rem var(--font-heading) }
 
 /* Whatever has a role or a verdict takes its colors from these. */
 .stinker, .stinks { --tone: var(--stink); --tone-ink: var(--stink-ink) }
@@ -53,8 +49,8 @@ body { background: radial-gradient(120% 100% at 50% 0, #215553, transparent 80%)
   align-items: center;
   justify-content: end;
   gap: 8px;
-  margin: 0 -14px;
-  padding: 8px 14px 14px;
+  margin: 4px -4px 0;
+  padding: 8px 4px 12px;
   background: var(--paper);
 }
 

@@ -2,8 +2,18 @@
 // wince gives away how many stinkers there are, or whether the cologne was there.
 import ./notebook { Sniff }
 import ./smell { Verdict }
+import ./trial { Outcome }
 
-pub type Mood = waiting | sniffing | relieved | wincing | gagging | fainting
+pub type Mood =
+  | waiting
+  | sniffing
+  | relieved
+  | wincing
+  | gagging
+  | fainting
+  | spent
+  | delighted
+  | doubtful
 
 // The headline is in plain words, and the remark is the judge's own.
 pub data Act { mood: Mood, headline: Text, remark: Text }
@@ -63,4 +73,26 @@ pub fn between_sniffs(sniffs: [Sniff]) -> Act {
   }
 
   Act { mood: :waiting, headline: "Next group.", remark: "The nose is ready when you are." }
+}
+
+pub fn awaiting_names(is_nose_spent: Bool) -> Act {
+  if is_nose_spent {
+    return Act {
+      mood: :spent,
+      headline: "By dose is fidished.",
+      remark: "That was the last sniff. Name two stinkers and the cologne wearer.",
+    }
+  }
+
+  Act {
+    mood: :doubtful,
+    headline: "Whom do you accuse?",
+    remark: "Name two stinkers and the cologne wearer. All three must be right.",
+  }
+}
+
+pub table announcing(outcome: Outcome) -> Act {
+  :proved => Act { mood: :delighted, headline: "Guilty, and proved!", remark: "I sentence all three to a long, hot shower." }
+  :lucky  => Act { mood: :doubtful, headline: "Guilty, as it happens.", remark: "But I know a guess when I smell one." }
+  :wrong  => Act { mood: :wincing, headline: "Mistrial!", remark: "Something stinks, and it is your accusation." }
 }

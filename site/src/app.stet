@@ -1,8 +1,8 @@
+import widgets/dialog { ConfirmDialog }
 import widgets/tooltips { Tooltips }
 import ./court
-import ./lineup { Legend, Lineup }
+import ./desk { Desk }
 import ./notebook_page { NotebookPage }
-import ./sniff_bar { SniffBar }
 import ./stage { Stage }
 
 view Page() {
@@ -14,19 +14,11 @@ view Page() {
     <main>
       <div class="courtroom sheet">
         <Stage/>
-        <div class="desk">
-          <div class="desk-top">
-            <p class="sniffs-left">
-              "{court.trial.sniffs_left().with_noun("sniff", "sniffs")} left"
-            </p>
-            <Legend/>
-          </div>
-          <Lineup/>
-          <SniffBar/>
-        </div>
+        if court.report is none { <Desk/> }
       </div>
       <NotebookPage/>
     </main>
+    <ConfirmDialog/>
     <Tooltips/>
   </div>
 }

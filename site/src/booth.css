@@ -16,5 +16,10 @@ text { stroke: none; text-anchor: middle; font-family: var(--font-heading) }
 .passes .lamp { fill: var(--fresh) }
 .stinks .glass { fill: #c3da6b }
 
+.placard rect { fill: var(--tone); stroke-width: 2 }
+.placard text { fill: var(--ink); font-size: 16px; font-weight: 700 }
+.waft { fill: none; stroke: var(--tone); animation: waft 1.6s ease-in-out infinite }
+@keyframes waft { 50% { opacity: 0.5; translate: 0 -6px } }
+
 .occupant { transition: translate 0.3s, scale 0.3s; animation: step-in 0.3s ease-out }
 @keyframes step-in { from { opacity: 0; transform: translateY(16px) scale(0.8) } }

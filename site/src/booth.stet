@@ -1,10 +1,12 @@
 // The glass booth, the people in it, and the horn that carries its air to the judge.
 import ./figure { Figure }
-import ./smell { Person, Verdict }
+import ./smell { Person, Role, Verdict }
 
 const middle = 220.0
 const floor = 274.0
 const riser_height = 48.0
+
+pub data Occupant { key person: Person, placard: Role? }
 
 data Spot { x: F64, y: F64, scale: F64 }
 
@@ -15,19 +17,25 @@ fn spot_for(index: Int, count: Int) -> Spot {
   first = (row * count).ceil_div(rows)
   in_row = ((row + 1) * count).ceil_div(rows) - first
   offset = F64(index - first) - F64(in_row - 1) / 2.0
-  Spot { x: middle + offset * 51.0 * scale, y: floor - F64(rows - 1 - row) * riser_height, scale }
+  elbow_room = if count <= 3 { 80.0 } else { 51.0 }
+  Spot {
+    x: middle + offset * elbow_room * scale,
+    y: floor - F64(rows - 1 - row) * riser_height,
+    scale,
+  }
 }
 
-pub view Booth(people: [Person], sign: Str, verdict: Verdict?, is_sniffing: Bool) {
+pub view Booth(people: [Occupant], sign: Str, verdict: Verdict?, is_sniffing: Bool) {
   <g class="booth" class.stinks={verdict == some(:stinks)} class.passes={verdict == some(:passes)}>
     <Horn/>
     <rect class="glass" x="30" y="42" width="380" height="238"/>
     <path class="risers" d="M32 178H408M32 226H408"/>
     <path class="glint" d="M44 112L100 56M44 136L124 56M372 262L398 236"/>
-    for index, person in people key person {
+    for index, occupant in people {
       spot = spot_for(index, people.size)
       <g class="occupant" style.translate="{spot.x}px {spot.y}px" style.scale={spot.scale}>
-        <Figure person={person} has_arms_up={is_sniffing or verdict == some(:stinks)}/>
+        <Figure person={occupant.person} has_arms_up={is_sniffing or verdict == some(:stinks)}/>
+        if occupant.placard is some(role) { <Placard role={role}/> }
       </g>
     }
     if people.is_empty() {
@@ -37,6 +45,14 @@ pub view Booth(people: [Person], sign: Str, verdict: Verdict?, is_sniffing: Bool
     <path class="frame" d="M14 274H426V290H14ZM14 28H426V48H14Z"/>
     <rect class="lamp" x="130" y="12" width="180" height="36" rx="18"/>
     <text class="sign" x={middle} y="37.5">{sign}</text>
+  </g>
+}
+
+view Placard(role: Role) {
+  <g class="placard {role.name}">
+    <path class="waft" d="M-33-70q-7-8 0-16t0-16t0-16M33-70q7-8 0-16t0-16t0-16"/>
+    <rect x="-34" y="-46" width="68" height="23" rx="3"/>
+    <text y="-29">{role.label}</text>
   </g>
 }
 

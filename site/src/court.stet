@@ -1,51 +1,65 @@
 // The state of the game on the screen, and everything that the player can do to it.
 import router
-import ./acting
-import ./smell { Group, Person }
+import ./charge { Charge, Seat }
+import ./smell { Explanation, Group, Person }
 import ./trial { CaseNumber, Trial, culprits_of }
 
 const sniff_time = 1.5s
+
+// What picking a volunteer does.
+pub table Mode | label: Str {
+  testing      | "Test a group"
+  accusing     | "Name the culprits"
+}
 
 pub var number = linked_number() else random_number()
 pub var trial = Trial(culprits_of(@number))
 
 // The volunteers who are picked for the next sniff.
 pub var booth = Group()
+pub var charge = Charge()
+var chosen_mode = Mode.testing
 
 // Whether the judge is still reacting to the last sniff, which lasts until the player moves on.
 var is_reacting = false
 
 pub live notebook = @trial.notebook
+pub live report = @trial.report()
+pub live is_nose_spent = @trial.sniffs_left() == 0
+pub live mode: Mode = if @is_nose_spent { :accusing } else { @chosen_mode }
 pub live reaction = if @is_reacting { @notebook.sniffs.last() } else { none }
 pub live is_sniffing = sniff.running
-pub live can_fill_booth = @trial.sniffs_left() > 0 and not @is_sniffing
-pub live can_sniff = @can_fill_booth and not @booth.is_empty()
+pub live is_locked = @is_sniffing or @report is not none
+pub live can_fill_booth = not @is_locked and not @is_nose_spent
+pub live can_sniff = @can_fill_booth and @mode == :testing and not @booth.is_empty()
 
-pub live act = if @is_sniffing {
-  acting.inhaling
-} else if @reaction is some(latest) {
-  acting.reacting_to(latest.verdict, @notebook.sniffs)
-} else {
-  acting.between_sniffs(@notebook.sniffs)
-}
-
-// A group stays on the stage to hear its verdict.
-pub live on_stage = @reaction?.group else @booth
+// The accusation that the player is weighing or has made.
+pub live theory =
+  @report?.accusation else (if @mode == :accusing { @charge.explanation() } else { none })
 
 fn linked_number() -> CaseNumber? { CaseNumber.of(try (try router.query("case")).to_int()) }
 
 fn random_number() -> CaseNumber { 1 + Random.below(99_999) }
 
-pub fn fill_booth(group: Group) {
-  if not @can_fill_booth { return }
-  @booth = group
+pub fn switch_to(mode: Mode) {
+  if @is_locked { return }
+  @chosen_mode = mode
   @is_reacting = false
 }
 
-pub fn toggle(person: Person) {
-  var group = copy @booth
-  group.toggle(person)
-  fill_booth(group)
+pub fn pick(person: Person) {
+  if @is_locked { return }
+  @is_reacting = false
+  match @mode {
+    :testing => @booth.toggle(person)
+    :accusing => @charge.toggle(person)
+  }
+}
+
+pub fn fill_booth(group: Group) {
+  if not @can_fill_booth { return }
+  switch_to(:testing)
+  @booth = group
 }
 
 pub action sniff() {
@@ -55,4 +69,18 @@ pub action sniff() {
   await sleep(sniff_time)
   @is_reacting = @trial.sniff(@booth)
   @booth = Group()
+  if @trial.notebook.remaining.size == 1 { @chosen_mode = :accusing }
+}
+
+pub fn open_seat(seat: Seat) { @charge.open_seat = seat }
+
+pub fn adopt(explanation: Explanation) {
+  if @is_locked { return }
+  switch_to(:accusing)
+  @charge = Charge.of(explanation)
+}
+
+pub fn accuse(accusation: Explanation) {
+  @trial.accuse(accusation)
+  @is_reacting = false
 }

@@ -21,6 +21,12 @@
 .relieved .head { transform: rotate(7deg); animation: sway 2.5s ease-in-out infinite }
 .relieved .cheek { opacity: 0.45 }
 
+.delighted .head { animation: nod 0.5s ease-in-out 4 }
+.delighted .wig { animation: blow-off 0.9s ease-out }
+.doubtful .head { transform: rotate(-5deg) }
+.spent .head { transform: translateY(6px) rotate(-4deg) }
+.clothes-peg { fill: #e3b27a }
+
 :is(.wincing, .gagging, .fainting) .skin { fill: #c6d672 }
 
 .wincing { transform: rotate(7deg) }
@@ -38,6 +44,7 @@
 .fainting .wig { transform: translate(8px, -6px) rotate(14deg) }
 
 @keyframes sway { 50% { rotate: -2.5deg } }
+@keyframes nod { 50% { translate: 0 7px } }
 @keyframes shudder { 25% { translate: -3px 1px } 75% { translate: 3px -1px } }
 @keyframes flare { 15%, 45% { scale: 1.14 } 30%, 58% { scale: 1 } 100% { scale: 1.35 } }
 @keyframes blow-off { 45% { transform: translate(14px, -75px) rotate(24deg) } }

@@ -22,12 +22,26 @@ fn face_for(mood: Mood) -> Face {
       lids: "M-35-18H-15M5-18H27",
       mouth: "M-14 50Q2 43 18 51Q2 43-14 50",
     }
+    :doubtful => Face {
+      brows: "M-38-28L-14-23M4-36Q18-50 33-37",
+      whites: open_eyes,
+      pupils: "M-24-10h0M16-13h0",
+      lids: "M-35-15H-15",
+      mouth: "M-12 51Q6 51 24 42Q6 51-12 51",
+    }
+    :spent => Face {
+      brows: "M-39-27L-16-34M5-34L32-26",
+      whites: open_eyes,
+      pupils: "M-26-10h0M15-10h0",
+      lids: "M-35-14H-15M5-14H27M8 1Q17 5 26 0",
+      mouth: "M-10 54Q2 39 16 54Q2 51-10 54Z",
+    }
     :sniffing => Face {
       brows: "M-38-29Q-28-39-16-36M4-36Q18-40 30-29",
       lids: "M-35-15Q-25-7-15-15M5-15Q16-7 27-15",
       mouth: "M-5 50a5 4 0 1 0 10 0a5 4 0 1 0-10 0",
     }
-    :relieved => Face {
+    :relieved | :delighted => Face {
       brows: "M-38-30Q-28-38-16-34M4-34Q18-39 30-30",
       lids: "M-35-11Q-25-23-15-11M5-11Q16-23 27-11",
       mouth: "M-18 43Q4 47 27 35Q22 59 2 59Q-12 58-18 43Z",
@@ -77,6 +91,12 @@ pub view Judge(mood: Mood, soreness: F64) {
       <path d={@face.mouth} fill="#6e1f2a"/>
       <path d={@face.tongue} fill="#ef7f8f"/>
       <Nose soreness={soreness}/>
+      if mood == :spent {
+        <path
+          class="clothes-peg"
+          d="M-66-34L-56-35-51-8-50-36-40-35-43 34-50 35-52 4-54 35-61 34Z"
+        />
+      }
     </g>
   </g>
 }

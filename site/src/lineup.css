@@ -20,7 +20,7 @@
 .volunteer:enabled:hover { border-color: var(--ink) }
 .volunteer[aria-pressed="true"] {
   border-color: var(--ink);
-  background: var(--brass);
+  background: var(--tone, var(--brass));
   box-shadow: 0 3px 0 var(--ink);
   translate: 0 -3px;
 }
@@ -34,7 +34,7 @@
 
 .notes { display: flex; font-size: 0.75rem; font-weight: 700; line-height: 1.5; text-align: center }
 .notes > span { flex: 1 }
-.finding { background: var(--tone, var(--fresh)); animation: flash 0.6s }
+.finding { background: var(--tone); animation: flash 0.6s }
 .odds { background: color-mix(in srgb, var(--tone) calc(22% + var(--odds) * 0.78), white); transition: background 0.5s }
 .ruled-out { background: white; color: var(--faint-ink); font-weight: 400 }
 @keyframes flash { from { background: white } }

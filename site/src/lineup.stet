@@ -12,22 +12,26 @@ pub view Lineup() {
 
 view Card(person: Person) {
   live standing = court.notebook.standing(person)
+  live charged_as = if court.mode == :accusing { court.charge.seat_of(person)?.role } else { none }
+  live is_picked = @charged_as is not none or (court.mode == :testing and court.booth.has(person))
 
   <button
     class="plain volunteer"
+    class.stinker={@charged_as == some(:stinker)}
+    class.cologne={@charged_as == some(:cologne)}
     class.cleared={@standing == :cleared}
     id="volunteer-{person}"
     aria-label={name_of(person)}
     aria-describedby="notes-on-{person}"
-    aria-pressed={court.booth.has(person)}
-    disabled={not court.can_fill_booth}
-    on.click={court.toggle(person)}
+    aria-pressed={@is_picked}
+    disabled={court.is_locked}
+    on.click={court.pick(person)}
   >
     <Portrait person={person}/>
     <span class="name">{name_of(person)}</span>
     <span class="notes" id="notes-on-{person}">
       match @standing {
-        :cleared => <span class="finding">"Cleared"</span>
+        :cleared => <span class="finding passes">"Cleared"</span>
         :exposed(role) => <span class="finding {role.name}">{role.label}</span>
         :suspected => for role in Role.all { <Odds person={person} role={role}/> }
       }

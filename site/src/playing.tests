@@ -8,6 +8,11 @@ pub fn pick(tab: BrowserTab, names: Str) {
   for name in names.words() { tab.click(name) }
 }
 
+pub fn name_culprits(tab: BrowserTab, names: Str) {
+  tab.click("Name the culprits")
+  pick(tab, names)
+}
+
 pub fn sniff(tab: BrowserTab, names: Str) {
   pick(tab, names)
   tab.click("Sniff")

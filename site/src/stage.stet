@@ -3,33 +3,37 @@ import ./booth { Booth }
 import ./cast { names_of }
 import ./court
 import ./judge { Judge }
+import ./scene
 import ./smell { Verdict }
 import ./trial { sniff_limit }
 
 pub view Stage() {
-  live people = court.on_stage.members()
+  live people = scene.occupants.map(occupant => occupant.person)
   live verdict = court.reaction?.verdict
-  live sign =
-    @verdict?.name else (if @people.is_empty() { "Vacant" } else { "{@people.size} inside" })
 
   <svg
     class="stage"
     viewBox="0 0 800 300"
     role="img"
-    aria-label="The judge is {court.act.mood.name}. In the booth: {names_of(@people)}."
+    aria-label="The judge is {scene.act.mood.name}. In the booth: {names_of(@people)}."
   >
     <Room/>
-    <Booth people={@people} sign={@sign} verdict={@verdict} is_sniffing={court.is_sniffing}/>
+    <Booth
+      people={scene.occupants}
+      sign={scene.sign}
+      verdict={@verdict}
+      is_sniffing={court.is_sniffing}
+    />
     <g transform="translate(655 120)">
-      <Judge mood={court.act.mood} soreness={F64(court.notebook.sniffs.size) / F64(sniff_limit)}/>
+      <Judge mood={scene.act.mood} soreness={F64(court.notebook.sniffs.size) / F64(sniff_limit)}/>
     </g>
     <Bench is_wilted={@verdict == some(:stinks)}/>
     if @verdict is some(verdict) { <Air verdict={verdict}/> }
   </svg>
   <p class="speech" role="status">
-    <strong>{court.act.headline}</strong>
+    <strong>{scene.act.headline}</strong>
     " "
-    <span>{court.act.remark}</span>
+    <span>{scene.act.remark}</span>
   </p>
 }
 

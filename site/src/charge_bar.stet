@@ -1,0 +1,59 @@
+// The controls for an accusation.
+import widgets/dialog
+import ./cast { name_of }
+import ./charge { Seat }
+import ./court
+import ./wording { assessment }
+
+pub view ChargeBar() {
+  <div class="action-bar">
+    <div class="seats" role="group" aria-label="The accused">
+      for seat in Seat.all { <SeatButton seat={seat}/> }
+    </div>
+    <button class="main-action" disabled={court.theory is none} on.click={accuse()}>
+      "Accuse"
+    </button>
+    <p class="assessment" role="status">
+      if court.theory is some(theory) {
+        {assessment(court.notebook, theory)}
+      } else {
+        "Pick the {court.charge.open_seat.label.lower_ascii()} from the volunteers."
+      }
+    </p>
+  </div>
+}
+
+view SeatButton(seat: Seat) {
+  live name = court.charge.person_in(seat).map(name_of)
+
+  <button
+    class="plain seat {seat.role.name}"
+    class.taken={@name is not none}
+    aria-label="{seat.label}: {@name else "nobody"}"
+    aria-pressed={court.charge.open_seat == seat}
+    on.click={court.open_seat(seat)}
+  >
+    <small>{seat.role.label}</small>
+    <strong>{@name else "?"}</strong>
+  </button>
+}
+
+// An accusation is final, so anything short of proof gets a second thought.
+action accuse() {
+  skip if running
+
+  theory = court.theory else return
+  if court.notebook.remaining != [theory] {
+    detail = "{assessment(court.notebook, theory)} You get only one accusation."
+    if not await dialog.confirm(
+      "Accuse without proof?",
+      detail: detail,
+      accept: "Accuse anyway",
+      decline: "Not yet",
+    ) {
+      return
+    }
+  }
+
+  court.accuse(theory)
+}

@@ -1,0 +1,74 @@
+import test_tabs { BrowserTab, css, wait }
+import ./playing { name_culprits, open_case_two, pick, sniff }
+
+with test_tabs
+
+fn assessed(tab: BrowserTab) -> Text { tab.texts(css(".assessment")).join("") }
+
+test "the seats fill in turn, and the accusation waits for all three" {
+  tab = open_case_two()
+  name_culprits(tab, "Otto Ada")
+  expect assessed(tab) == "Pick the cologne wearer from the volunteers."
+  expect tab.is_disabled("Accuse")
+  pick(tab, "Femi Ada Cleo")
+  expect tab.texts(css(".seat strong")) == ["Otto", "Cleo", "Femi"]
+  expect tab.texts(css(".placard")) == ["Stinker", "Stinker", "Cologne"]
+  expect tab.texts(css(".volunteer.cologne .name")) == ["Femi"]
+  expect assessed(tab) == "That fits the notebook, but it's a 1 in 3,420 guess."
+}
+
+test "the cologne wearer can be named first" {
+  tab = open_case_two()
+  name_culprits(tab, "")
+  tab.click("Cologne wearer: nobody")
+  pick(tab, "Femi Bo")
+  expect tab.texts(css(".seat strong")) == ["Bo", "?", "Femi"]
+}
+
+test "a theory is checked against each sniff" {
+  tab = open_case_two()
+  for names in ["Cleo", "Ada", "Cleo Femi"] { sniff(tab, names) }
+  name_culprits(tab, "Cleo Ada Bo")
+  expect assessed(tab) == "That can't be right: it doesn't fit sniffs 2 and 3."
+  pick(tab, "Femi")
+  expect assessed(tab) == "That can't be right: it doesn't fit sniff 2."
+}
+
+test "backing out of a guess keeps the case, the names and the half-filled booth" {
+  tab = open_case_two()
+  pick(tab, "Gus Hana")
+  name_culprits(tab, "Cleo Otto Femi")
+  tab.click("Accuse")
+  tab.click("Not yet")
+  expect tab.texts(css(".seat strong")) == ["Cleo", "Otto", "Femi"]
+  tab.click("Test a group")
+  expect tab.texts(css(".volunteer[aria-pressed=true] .name")) == ["Gus", "Hana"]
+}
+
+test "proof leads straight to the accusation, which needs no second thought" {
+  tab = open_case_two()
+  for names in ["Cleo", "Otto", "Cleo Femi"] { sniff(tab, names) }
+  pick(tab, "Otto Cleo Femi")
+  expect assessed(tab) == "No other explanation fits. You have proof."
+  tab.click("Accuse")
+  expect tab.texts(css(".speech strong")) == ["Guilty, and proved!"]
+}
+
+test "after the twelfth sniff, all that's left is to accuse" {
+  tab = open_case_two()
+  for _ in 0..12 { sniff(tab, "Ada") }
+  expect tab.texts(css(".sniffs-left")) == ["0 sniffs left"]
+  expect tab.count(css(".nose-meter .spent")) == 12
+  expect tab.is_disabled("Test a group") and tab.is_disabled("Reuse group 1")
+  pick(tab, "Bo")
+  expect tab.is_visible("First stinker: Bo") and tab.count(css(".clothes-peg")) == 1
+}
+
+test "the accusation can't be opened in the middle of a sniff" {
+  tab = open_case_two()
+  pick(tab, "Cleo")
+  tab.click("Sniff")
+  tab.click("Name the culprits")
+  wait(2s)
+  expect tab.is_visible("Sniff") and not tab.is_visible("Accuse")
+}

@@ -1,0 +1,47 @@
+// Where the player works: the volunteers, and the controls for testing or accusing them.
+import widgets/tabs
+import ./charge_bar { ChargeBar }
+import ./court { Mode }
+import ./lineup { Legend, Lineup }
+import ./sniff_bar { SniffBar }
+import ./trial { sniff_limit }
+
+pub view Desk() {
+  <div class="desk">
+    <div class="desk-top">
+      <tabs.Tabs
+        id="mode"
+        aria-label="What to do"
+        items={Mode.all}
+        selected={court.mode}
+        disabled={if court.is_nose_spent { [Int(Mode.testing)] } else { [] }}
+        on.select={court.switch_to(value)}
+      >
+        view label(mode) { {mode.label} }
+      </tabs.Tabs>
+      <Legend/>
+      <NoseMeter left={court.trial.sniffs_left()}/>
+    </div>
+    <tabs.Panel id="mode">
+      <Lineup/>
+      match court.mode {
+        :testing => <SniffBar/>
+        :accusing => <ChargeBar/>
+      }
+    </tabs.Panel>
+  </div>
+}
+
+view NoseMeter(left: Int) {
+  <p class="nose-meter">
+    <svg viewBox="0 0 {sniff_limit * 12} 16" aria-hidden="true">
+      for index in 0..sniff_limit {
+        <path
+          class.spent={index >= left}
+          d="M{index * 12 + 8} 1q-1 5-6 9q-2 5 3 4q5 2 6-2q0-2-2-3z"
+        />
+      }
+    </svg>
+    <span class="sniffs-left">"{left.with_noun("sniff", "sniffs")} left"</span>
+  </p>
+}
