@@ -3,6 +3,7 @@ import widgets/tooltips { Tooltips }
 import ./court
 import ./desk { Desk }
 import ./notebook_page { NotebookPage }
+import ./report_sheet { ReportSheet }
 import ./stage { Stage }
 
 view Page() {
@@ -14,7 +15,7 @@ view Page() {
     <main>
       <div class="courtroom sheet">
         <Stage/>
-        if court.report is none { <Desk/> }
+        if court.report is some(report) { <ReportSheet report={report}/> } else { <Desk/> }
       </div>
       <NotebookPage/>
     </main>

@@ -43,7 +43,7 @@ pub view Booth(people: [Occupant], sign: Str, verdict: Verdict?, is_sniffing: Bo
     }
     <path class="frame" d="M22 36H34V280H22ZM406 36H418V280H406Z"/>
     <path class="frame" d="M14 274H426V290H14ZM14 28H426V48H14Z"/>
-    <rect class="lamp" x="130" y="12" width="180" height="36" rx="18"/>
+    <rect class="lamp" x="115" y="12" width="210" height="36" rx="18"/>
     <text class="sign" x={middle} y="37.5">{sign}</text>
   </g>
 }

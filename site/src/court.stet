@@ -84,3 +84,11 @@ pub fn accuse(accusation: Explanation) {
   @trial.accuse(accusation)
   @is_reacting = false
 }
+
+pub fn start_next_case() {
+  @number = random_number()
+  @trial = Trial(culprits_of(@number))
+  @booth = Group()
+  @charge = Charge()
+  @chosen_mode = :testing
+}

@@ -106,9 +106,13 @@ pub fn Notebook.people_who_are(self, standing: Standing) -> List<Person> {
 
 // The positions of the sniffs that rule this explanation out.
 pub fn Notebook.objections_to(self, explanation: Explanation) -> List<Int> {
+  @positions_where(sniff => not sniff.agrees_with(explanation))
+}
+
+pub fn Notebook.positions_where(self, is_wanted: fn(Sniff) -> Bool) -> List<Int> {
   var positions = List<Int>()
   for position, sniff in @sniffs {
-    if not sniff.agrees_with(explanation) { positions.push(position) }
+    if is_wanted(sniff) { positions.push(position) }
   }
 
   positions

@@ -48,3 +48,16 @@ test "an earlier group can be put back in the booth, in place of whoever is ther
   tab.click("Reuse group 1")
   expect tab.texts(css(".volunteer[aria-pressed=true] .name")) == ["Ada", "Bo"]
 }
+
+test "the last few explanations are listed, and one can be taken up as a theory" {
+  tab = open_case_two()
+  for names in ["Cleo", "Otto"] { sniff(tab, names) }
+  expect tab.count(css(".shortlist li")) == 0
+  sniff(tab, "Cleo Femi Gus")
+  expect tab.texts(css(".shortlist .tag")) == ["Cleo", "Otto", "Femi", "Cleo", "Otto", "Gus"]
+  tab.click("Cleo and Otto stink, and Gus wears the cologne")
+  expect tab.texts(css(".seat strong")) == ["Cleo", "Otto", "Gus"]
+
+  // Gus is the seventh volunteer, and the first column holds the row's number.
+  expect tab.attribute(css("col:nth-child(8)"), "class") == "cologne"
+}

@@ -18,3 +18,15 @@ pub fn sniff(tab: BrowserTab, names: Str) {
   tab.click("Sniff")
   wait(2s)
 }
+
+pub fn guess(tab: BrowserTab, names: Str) {
+  name_culprits(tab, names)
+  tab.click("Accuse")
+  tab.click("Accuse anyway")
+}
+
+pub fn prove_case_two(tab: BrowserTab) {
+  for names in ["Cleo", "Otto", "Cleo Femi"] { sniff(tab, names) }
+  pick(tab, "Otto Cleo Femi")
+  tab.click("Accuse")
+}

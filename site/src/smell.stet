@@ -70,6 +70,11 @@ pub fn Explanation.role_of(self, person: Person) -> Role? {
   Role.all.first_where(role => @names(person, role))
 }
 
+// Whether this group has a stinker in it, and passes only because of the cologne.
+pub fn Explanation.masks(self, group: Group) -> Bool {
+  group.has(@cologne) and (group.has(@first) or group.has(@second))
+}
+
 // What the judge would say of this group, if this explanation were the truth.
 pub fn Explanation.verdict_on(self, group: Group) -> Verdict {
   // A group fails exactly when it includes a failed deodorant and lacks the cologne wearer.

@@ -4,9 +4,12 @@ thead th { border-bottom: 2px solid var(--ink); color: var(--ink); font-size: in
 tbody th { color: var(--faint-ink); font-size: inherit; font-weight: 400 }
 .cell:nth-child(even) { background: #2b20240a }
 
+col:is(.stinker, .cologne) { background: color-mix(in srgb, var(--tone) 45%, transparent) }
+.objection { outline: 2px solid var(--red-ink); outline-offset: -1px }
+
 .position { width: 24px }
-.verdict { width: 46px; padding-left: 5px; text-align: left }
-.left { width: 34px; text-align: right; font-variant-numeric: tabular-nums }
+.verdict { width: 50px; padding-left: 5px; text-align: left }
+.left { width: 36px; padding-right: 3px; text-align: right; font-variant-numeric: tabular-nums }
 td.verdict { color: var(--tone-ink); font-weight: 700 }
 
 .member { display: block; margin: 0 0.5px; border-radius: 4px; font-size: 0.7rem; font-weight: 700; line-height: 19px }

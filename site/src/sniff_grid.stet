@@ -2,14 +2,28 @@
 import ./cast { initial_of, name_of, names_of }
 import ./court
 import ./notebook { Sniff }
-import ./smell { Group, everyone }
+import ./smell { Group, Person, Role, everyone }
 import ./trial { sniff_limit }
+
+// The columns that are lit up are the player's theory, or the truth once it's known.
+live featured = if court.report is some(report) { some(report.truth) } else { court.theory }
+
+fn is_featured(person: Person, role: Role) -> Bool { @featured?.names(person, role) else false }
 
 pub view SniffGrid() {
   live progress = court.notebook.progress()
   live cleared = Group.of(court.notebook.people_who_are(:cleared))
 
   <table class="sniff-grid" aria-label="Sniffs">
+    <colgroup>
+      <col/>
+      for person in everyone() {
+        <col
+          class.stinker={is_featured(person, :stinker)}
+          class.cologne={is_featured(person, :cologne)}
+        />
+      }
+    </colgroup>
     <thead>
       <tr>
         <th class="position"><span class="sr-only">"Sniff number"</span></th>
@@ -43,7 +57,10 @@ pub view SniffGrid() {
 }
 
 view SniffRow(position: Int, sniff: Sniff, left: Size, cleared: Group) {
-  <tr class="inked {sniff.verdict.name}">
+  live is_objection = court.theory is some(theory) and not sniff.agrees_with(theory)
+  live is_masked = court.report is some(report) and report.truth.masks(sniff.group)
+
+  <tr class="inked {sniff.verdict.name}" class.objection={@is_objection}>
     <th scope="row">
       <button
         class="plain reuse"
@@ -56,7 +73,9 @@ view SniffRow(position: Int, sniff: Sniff, left: Size, cleared: Group) {
       </button>
     </th>
     <Cells group={sniff.group} cleared={cleared}/>
-    <td class="verdict">{sniff.verdict.name}</td>
+    <td class="verdict" class.cologne={@is_masked}>
+      if @is_masked { "masked" } else { {sniff.verdict.name} }
+    </td>
     <td class="left">{left.with_commas()}</td>
   </tr>
 }

@@ -2,6 +2,7 @@
 import ./cast { in_words, name_of }
 import ./notebook { Notebook }
 import ./smell { Explanation }
+import ./trial { Report }
 
 pub fn describe(explanation: Explanation) -> Text {
   stinkers = "{name_of(explanation.first)} and {name_of(explanation.second)}"
@@ -18,6 +19,33 @@ pub fn assessment(notebook: Notebook, theory: Explanation) -> Text {
   count = notebook.remaining.size
   if count == 1 { return "No other explanation fits. You have proof." }
   "That fits the notebook, but it's a 1 in {count.with_commas()} guess."
+}
+
+// Why the report has the outcome that it has, starting with the truth.
+pub fn reasoning(notebook: Notebook, report: Report) -> List<Text> {
+  count = notebook.remaining.size.with_commas()
+  objections = notebook.objections_to(report.accusation)
+  why = match report.outcome {
+    :proved => "You proved it in {notebook.sniffs.size} sniffs. No other explanation fits them."
+    :lucky => "You were right, but by luck: {count} explanations still fit your notebook."
+    :wrong if objections.is_empty() =>
+      "Your accusation fit the notebook, but it was a 1 in {count} guess."
+    :wrong => "Your accusation had already been ruled out by {sniffs_at(objections)}."
+  }
+
+  var sentences: List<Text> = ["{describe(report.truth)}.", why]
+  if report.outcome == :lucky and report.rival is some(rival) {
+    sentences.push("For all you knew, {describe(rival)}.")
+  }
+
+  sentences
+}
+
+// Points out the groups that the cologne got past the judge, if there were any.
+pub fn masking(notebook: Notebook, truth: Explanation) -> Text? {
+  masked = notebook.positions_where(sniff => truth.masks(sniff.group))
+  if masked.is_empty() { return none }
+  "{name_of(truth.cologne)}'s cologne hid a stinker in {sniffs_at(masked)}."
 }
 
 fn sniffs_at(positions: [Int]) -> Text {

@@ -1,0 +1,36 @@
+// The final report.
+import ./cast { name_of }
+import ./charge { Charge, Seat }
+import ./court
+import ./figure { Portrait }
+import ./trial { Report }
+import ./wording { masking, reasoning }
+
+pub view ReportSheet(report: Report) {
+  <section class="report" aria-label="Final report" tabindex="-1" autofocus>
+    <div class="finding">
+      <h2 class="stamp {report.outcome.name}">{report.outcome.name}</h2>
+      <ul class="accused" aria-label="Your accusation">
+        for seat in Seat.all { <Accused report={report} seat={seat}/> }
+      </ul>
+      <small aria-hidden="true">"Your accusation"</small>
+    </div>
+    <div class="reasons">
+      for sentence in reasoning(court.notebook, report) { <p>{sentence}</p> }
+      if masking(court.notebook, report.truth) is some(sentence) { <p>{sentence}</p> }
+    </div>
+    <div class="action-bar">
+      <button class="main-action" on.click={court.start_next_case()}>"Next case"</button>
+    </div>
+  </section>
+}
+
+view Accused(report: Report, seat: Seat) {
+  person = Charge.of(report.accusation).person_in(seat) else return
+  is_right = report.truth.names(person, seat.role)
+
+  <li class={seat.role.name} class.mistaken={not is_right}>
+    <Portrait person={person}/>
+    <span>"{name_of(person)} {if is_right { "✓" } else { "✗" }}"</span>
+  </li>
+}

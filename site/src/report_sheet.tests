@@ -1,0 +1,60 @@
+import test_tabs { css }
+import ./playing { guess, open_case_two, prove_case_two, sniff }
+
+with test_tabs
+
+const the_truth = "Cleo and Otto stink, and Femi wears the cologne."
+
+test "a proof is reported as proved, and the masked sniff is pointed out" {
+  tab = open_case_two()
+  prove_case_two(tab)
+  expect tab.texts(css(".stamp")) == ["proved"]
+  expect tab.texts(css(".reasons p"))[..3] == [
+    the_truth,
+    "You proved it in 3 sniffs. No other explanation fits them.",
+    "Femi's cologne hid a stinker in sniff 3.",
+  ]
+  expect tab.texts(css("td.verdict")) == ["stinks", "stinks", "masked"]
+}
+
+test "a right guess is reported as lucky, with an explanation that fit as well" {
+  tab = open_case_two()
+  for names in ["Cleo", "Otto", "Cleo Femi Gus"] { sniff(tab, names) }
+  expect tab.texts(css("td.verdict")) == ["stinks", "stinks", "passes"]
+  guess(tab, "Cleo Otto Femi")
+  expect tab.texts(css(".stamp")) == ["lucky"]
+  expect tab.is_visible("You were right, but by luck: 2 explanations still fit your notebook.")
+  expect tab.is_visible("For all you knew, Cleo and Otto stink, and Gus wears the cologne.")
+}
+
+test "a wrong guess is reported with the truth, and with the name that was mistaken" {
+  tab = open_case_two()
+  for names in ["Cleo", "Otto", "Cleo Femi Gus"] { sniff(tab, names) }
+  guess(tab, "Cleo Otto Gus")
+  expect tab.texts(css(".stamp")) == ["wrong"]
+  expect tab.texts(css(".reasons p"))[..2]
+    == [the_truth, "Your accusation fit the notebook, but it was a 1 in 2 guess."]
+  expect tab.texts(css(".accused li")) == ["Cleo ✓", "Otto ✓", "Gus ✗"]
+  expect tab.attribute(css(".stage"), "aria-label")
+    == "The judge is wincing. In the booth: Cleo, Otto and Femi."
+}
+
+test "an accusation against the evidence is shown the sniff that ruled it out" {
+  tab = open_case_two()
+  for names in ["Cleo", "Femi"] { sniff(tab, names) }
+  guess(tab, "Cleo Femi Otto")
+  expect tab.is_visible("Your accusation had already been ruled out by sniff 2.")
+  expect tab.texts(css(".objection th")) == ["2"]
+  expect tab.texts(css(".accused li")) == ["Cleo ✓", "Femi ✗", "Otto ✗"]
+}
+
+test "the next case starts afresh" {
+  tab = open_case_two()
+  prove_case_two(tab)
+  tab.click("Next case")
+  expect tab.texts(css(".case-number")) != ["Case 2"]
+  expect tab.texts(css(".remaining")) == ["3,420 explanations left"]
+  expect tab.is_visible("12 sniffs left") and tab.is_disabled("Sniff")
+  tab.click("Name the culprits")
+  expect tab.texts(css(".seat strong")) == ["?", "?", "?"]
+}
