@@ -1,10 +1,12 @@
 // The state of the game on the screen, and everything that the player can do to it.
 import router
 import ./charge { Charge, Seat }
+import ./clerk
 import ./smell { Explanation, Group, Person }
 import ./trial { CaseNumber, Trial, culprits_of }
 
 const sniff_time = 1.5s
+const hint_limit = 3
 
 // What picking a volunteer does.
 pub table Mode | label: Str {
@@ -20,6 +22,9 @@ pub var booth = Group()
 pub var charge = Charge()
 var chosen_mode = Mode.testing
 
+// The positions of the sniffs that the clerk has advised on. To hear the same advice again is free.
+pub var advised: List<Int> = []
+
 // Whether the judge is still reacting to the last sniff, which lasts until the player moves on.
 var is_reacting = false
 
@@ -32,6 +37,11 @@ pub live is_sniffing = sniff.running
 pub live is_locked = @is_sniffing or @report is not none
 pub live can_fill_booth = not @is_locked and not @is_nose_spent
 pub live can_sniff = @can_fill_booth and @mode == :testing and not @booth.is_empty()
+pub live hints_left = hint_limit - @advised.size
+live is_advised = @advised.has(@notebook.sniffs.size)
+
+pub live can_ask_clerk =
+  @can_fill_booth and @notebook.remaining.size > 1 and (@is_advised or @hints_left > 0)
 
 // The accusation that the player is weighing or has made.
 pub live theory =
@@ -62,6 +72,13 @@ pub fn fill_booth(group: Group) {
   @booth = group
 }
 
+pub fn ask_clerk() {
+  if not @can_ask_clerk { return }
+  group = clerk.suggestion(@notebook) else return
+  if not @is_advised { @advised.push(@notebook.sniffs.size) }
+  fill_booth(group)
+}
+
 pub action sniff() {
   skip if running
 
@@ -90,5 +107,6 @@ pub fn start_next_case() {
   @trial = Trial(culprits_of(@number))
   @booth = Group()
   @charge = Charge()
+  @advised = []
   @chosen_mode = :testing
 }

@@ -63,6 +63,17 @@ pub fn Notebook.record(edit self, sniff: Sniff) {
   @sniffs.push(sniff)
 }
 
+// How many explanations would remain after each verdict on a group.
+pub data Forecast { if_stinks: Size, if_passes: Size }
+
+pub fn Notebook.forecast(self, group: Group) -> Forecast {
+  claim result.if_stinks == @remaining.count(it => it.verdict_on(group) == :stinks)
+  claim result.if_passes == @remaining.count(it => it.verdict_on(group) == :passes)
+
+  if_stinks = @remaining.count(explanation => explanation.verdict_on(group) == :stinks)
+  Forecast { if_stinks, if_passes: @remaining.size - if_stinks }
+}
+
 // How many of the remaining explanations give this person this role.
 fn Notebook.count_naming(self, person: Person, role: Role) -> Size {
   @remaining.count(explanation => explanation.names(person, role))

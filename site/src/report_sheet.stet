@@ -1,10 +1,11 @@
 // The final report.
 import ./cast { name_of }
 import ./charge { Charge, Seat }
+import ./clerk
 import ./court
 import ./figure { Portrait }
 import ./trial { Report }
-import ./wording { masking, reasoning }
+import ./wording { masking, par, reasoning }
 
 pub view ReportSheet(report: Report) {
   <section class="report" aria-label="Final report" tabindex="-1" autofocus>
@@ -18,6 +19,7 @@ pub view ReportSheet(report: Report) {
     <div class="reasons">
       for sentence in reasoning(court.notebook, report) { <p>{sentence}</p> }
       if masking(court.notebook, report.truth) is some(sentence) { <p>{sentence}</p> }
+      <p class="muted">{par(clerk.work_alone(report.truth))}</p>
     </div>
     <div class="action-bar">
       <button class="main-action" on.click={court.start_next_case()}>"Next case"</button>

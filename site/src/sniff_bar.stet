@@ -1,14 +1,47 @@
-// The controls for a sniff.
+// The controls for a sniff, and a forecast of what it would settle.
+import icons { Icon }
 import ./court
 import ./smell { Group }
 
 pub view SniffBar() {
   <div class="action-bar">
-    <button class="ghost" disabled={not court.can_sniff} on.click={court.fill_booth(Group())}>
+    <Forecast/>
+    <button disabled={not court.can_sniff} on.click={court.fill_booth(Group())}>
       "Empty the booth"
+    </button>
+    <button
+      data-tip="She picks a good group, using only your notebook"
+      disabled={not court.can_ask_clerk}
+      on.click={court.ask_clerk()}
+    >
+      <Icon name={icons.lightbulb}/>
+      "Ask the clerk ({court.hints_left})"
     </button>
     <button class="main-action" disabled={not court.can_sniff} on.click={court.sniff()}>
       "Sniff"
     </button>
+  </div>
+}
+
+view Forecast() {
+  live forecast = court.notebook.forecast(court.booth)
+
+  <div class="forecast">
+    if court.booth.is_empty() {
+      <p>"The best groups are as likely to stink as to pass."</p>
+    } else if @forecast.if_stinks == 0 or @forecast.if_passes == 0 {
+      <p class="wasted">
+        "This group is sure to {if @forecast.if_stinks == 0 { "pass" } else { "stink" }}. You'd learn nothing."
+      </p>
+    } else {
+      <p class="branches">
+        <span class="stinks"><b>{@forecast.if_stinks.with_commas()}</b>" left if it stinks"</span>
+        <span class="passes"><b>{@forecast.if_passes.with_commas()}</b>" if it passes"</span>
+      </p>
+      <div class="balance" aria-hidden="true">
+        <div class="stinks" style.flex-grow={@forecast.if_stinks}></div>
+        <div class="passes" style.flex-grow={@forecast.if_passes}></div>
+      </div>
+    }
   </div>
 }

@@ -52,3 +52,13 @@ fn sniffs_at(positions: [Int]) -> Text {
   numbers = in_words(positions.map(position => "{position + 1}"))
   if positions.size == 1 { "sniff {numbers}" } else { "sniffs {numbers}" }
 }
+
+// A score to measure the player's own against.
+pub fn par(clerks_notebook: Notebook) -> Text {
+  count = clerks_notebook.remaining.size
+  if count > 1 {
+    return "This was a hard one: even the clerk would have had to guess among {count}."
+  }
+
+  "The clerk, working alone, would have proved it in {clerks_notebook.sniffs.size} sniffs."
+}

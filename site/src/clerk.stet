@@ -1,0 +1,68 @@
+// The clerk suggests groups. She reads only the notebook, so she knows no more than the player.
+import random
+import ./notebook { Notebook }
+import ./smell { Explanation, Group, everyone }
+import ./trial { Trial }
+
+const fresh_starts = 6
+
+// A group that splits the remaining explanations about evenly, so that either verdict is useful.
+pub fn suggestion(notebook: Notebook) -> Group? {
+  claim (result is none) == (notebook.remaining.size < 2)
+
+  // Her advice never wastes a sniff: whatever the verdict, it rules something out.
+  claim if result is some(group) { unevenness(notebook, group) < notebook.remaining.size }
+
+  [one, other, ..] = notebook.remaining else return none
+  var best = improved(notebook, telling_apart(one, other))
+  var rng = random.new(notebook.remaining.size)
+  for _ in 0..fresh_starts {
+    candidate = improved(notebook, Group.of(rng.sample(everyone(), 7)))
+    if unevenness(notebook, candidate) < unevenness(notebook, best) { best = candidate }
+  }
+
+  best
+}
+
+// How many explanations the less helpful of the two verdicts would leave.
+fn unevenness(notebook: Notebook, group: Group) -> Size {
+  forecast = notebook.forecast(group)
+  max(forecast.if_stinks, forecast.if_passes)
+}
+
+// Moves one person in or out at a time, for as long as that evens the split.
+fn improved(notebook: Notebook, start: Group) -> Group {
+  claim unevenness(notebook, result) <= unevenness(notebook, start)
+
+  var best = start, best_score = unevenness(notebook, start)
+  loop {
+    score_before = best_score
+    for person in everyone() {
+      var candidate = best
+      candidate.toggle(person)
+      score = unevenness(notebook, candidate)
+      if score < best_score { (best, best_score) = (candidate, score) }
+    }
+
+    if best_score == score_before { return best }
+  }
+}
+
+// A group that stinks under one of two explanations and passes under the other.
+fn telling_apart(one: Explanation, other: Explanation) -> Group {
+  claim if one != other { one.verdict_on(result) != other.verdict_on(result) }
+
+  if not other.names(one.first, :stinker) { return Group.of([one.first]) }
+  if not other.names(one.second, :stinker) { return Group.of([one.second]) }
+  Group.of([one.first, one.cologne])
+}
+
+// The notebook that the clerk would have ended with, had she taken the whole case herself.
+pub fn work_alone(truth: Explanation) -> Notebook {
+  var trial = Trial(truth)
+  while suggestion(trial.notebook) is some(group) {
+    if not trial.sniff(group) { break }
+  }
+
+  trial.notebook
+}
