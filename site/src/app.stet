@@ -2,6 +2,7 @@ import widgets/dialog { ConfirmDialog }
 import widgets/tooltips { Tooltips }
 import ./court
 import ./desk { Desk }
+import ./docket
 import ./notebook_page { NotebookPage }
 import ./report_sheet { ReportSheet }
 import ./stage { Stage }
@@ -10,7 +11,7 @@ view Page() {
   <div class="game light">
     <header class="masthead">
       <h1>"The Deodorant Judge"</h1>
-      <p class="case-number">"Case {court.number}"</p>
+      <p class="case-number">"Case {docket.number}"</p>
     </header>
     <main>
       <div class="courtroom sheet">

@@ -3,6 +3,7 @@ import widgets/dialog
 import ./cast { name_of }
 import ./charge { Seat }
 import ./court
+import ./docket
 import ./wording { assessment }
 
 pub view ChargeBar() {
@@ -43,6 +44,7 @@ action accuse() {
   skip if running
 
   theory = court.theory else return
+  case = docket.number
   if court.notebook.remaining != [theory] {
     detail = "{assessment(court.notebook, theory)} You get only one accusation."
     if not await dialog.confirm(
@@ -55,5 +57,6 @@ action accuse() {
     }
   }
 
-  court.accuse(theory)
+  // The browser's Back button can open another case while the question is up.
+  if docket.number == case { docket.record_accusation(case, theory) }
 }

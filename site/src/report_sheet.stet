@@ -3,6 +3,7 @@ import ./cast { name_of }
 import ./charge { Charge, Seat }
 import ./clerk
 import ./court
+import ./docket
 import ./figure { Portrait }
 import ./trial { Report }
 import ./wording { masking, par, reasoning }
@@ -22,7 +23,7 @@ pub view ReportSheet(report: Report) {
       <p class="muted">{par(clerk.work_alone(report.truth))}</p>
     </div>
     <div class="action-bar">
-      <button class="main-action" on.click={court.start_next_case()}>"Next case"</button>
+      <button class="main-action" on.click={docket.open_new_case()}>"Next case"</button>
     </div>
   </section>
 }

@@ -1,4 +1,5 @@
 // The law of the booth: who can be sniffed, what can be wrong with them, and what the judge smells.
+import json { Json }
 
 pub const volunteer_count = 20
 
@@ -47,6 +48,8 @@ pub fn everyone() -> List<Person> {
 // One way that things could be. The stinkers are in order, so each way has just one spelling.
 pub data Explanation { first: Person, second: Person, cologne: Person }
   where first < second and cologne != first and cologne != second
+
+pub Explanation is Json
 
 // Takes the stinkers in either order, and returns none if anyone is named twice.
 pub fn Explanation.naming(one: Person, other: Person, cologne: Person) -> Explanation? {

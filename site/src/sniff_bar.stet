@@ -1,6 +1,7 @@
 // The controls for a sniff, and a forecast of what it would settle.
 import icons { Icon }
 import ./court
+import ./docket
 import ./smell { Group }
 
 pub view SniffBar() {
@@ -15,7 +16,7 @@ pub view SniffBar() {
       on.click={court.ask_clerk()}
     >
       <Icon name={icons.lightbulb}/>
-      "Ask the clerk ({court.hints_left})"
+      "Ask the clerk ({docket.file.hints_left()})"
     </button>
     <button class="main-action" disabled={not court.can_sniff} on.click={court.sniff()}>
       "Sniff"

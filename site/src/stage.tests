@@ -1,4 +1,4 @@
-import test_tabs { BrowserTab, css, wait }
+import test_tabs { BrowserTab, css, open_tab, wait }
 import ./playing { open_case_two, pick, sniff }
 
 with test_tabs
@@ -26,14 +26,16 @@ test "each stink gets a new reaction" {
   }
 }
 
-fn reaction_to(names: Str) -> (Text, Text?) {
-  tab = open_case_two()
+fn reaction_to(names: Str, browser: Str) -> (Text, Text?) {
+  tab = open_tab("/?case=2", browser: browser)
   sniff(tab, names)
   (tab.texts(css(".speech")).join(""), tab.attribute(css(".judge"), "class"))
 }
 
 test "the acting gives away nothing but the verdict" {
-  expect reaction_to("Ada Bo") == reaction_to("Cleo Femi")
-  expect reaction_to("Ada Cleo") == reaction_to("Otto Cleo")
-  expect reaction_to("Ada Bo") != reaction_to("Ada Cleo")
+  fresh = reaction_to("Ada Bo", "first")
+  one_stinker = reaction_to("Ada Cleo", "second")
+  expect reaction_to("Cleo Femi", "third") == fresh
+  expect reaction_to("Otto Cleo", "fourth") == one_stinker
+  expect fresh != one_stinker
 }

@@ -1,13 +1,17 @@
 // One game: a hidden truth, up to a dozen sniffs, one accusation and a report.
+import json { Json }
 import random
 import ./notebook { Notebook, Sniff, fits }
 import ./smell { Explanation, Group, Person, everyone }
 
 pub const sniff_limit = 12
 
-pub type CaseNumber = Int where 1 <= it <= 99_999
+pub const last_case_number = 99_999
+
+pub type CaseNumber = Int where 1 <= it <= last_case_number
 
 pub type Outcome = proved | lucky | wrong
+pub Outcome is Json
 
 pub data Report {
   outcome: Outcome,

@@ -1,0 +1,70 @@
+// What's saved between visits. A file holds only the player's moves, so verdicts are always worked
+// out afresh, and nothing that's saved can make the notebook lie.
+import json { Json }
+import ./smell { Explanation, Group, Person }
+import ./trial { CaseNumber, Outcome, Trial, culprits_of }
+
+const hint_limit = 3
+
+pub data CaseFile {
+  key number: CaseNumber,
+  groups: List<List<Person>> = [],
+  // The positions of the sniffs that the clerk has advised on.
+  advised: List<Int> = [],
+  accusation: Explanation? = none,
+  // This is kept for the list of cases, which would be slow if it had to replay them all.
+  outcome: Outcome? = none,
+}
+
+pub CaseFile is Json
+
+pub fn CaseFile.replay(self) -> Trial {
+  var trial = Trial(culprits_of(@number))
+  for people in @groups { _ = trial.sniff(Group.of(people)) }
+  if @accusation is some(accusation) { trial.accuse(accusation) }
+  trial
+}
+
+pub fn CaseFile.sniff(edit self, group: Group) {
+  var trial = @replay()
+  if trial.sniff(group) { @groups.push(group.members()) }
+}
+
+pub fn CaseFile.accuse(edit self, accusation: Explanation) {
+  var trial = @replay()
+  trial.accuse(accusation)
+  @accusation = trial.accusation
+  @outcome = trial.report()?.outcome
+}
+
+pub fn CaseFile.hints_left(self) -> Int { max(hint_limit - @advised.size, 0) }
+
+// To hear the same advice again is free.
+pub fn CaseFile.can_take_hint(self) -> Bool { @advised.has(@groups.size) or @hints_left() > 0 }
+
+pub fn CaseFile.take_hint(edit self) {
+  if @can_take_hint() and not @advised.has(@groups.size) { @advised.push(@groups.size) }
+}
+
+// The case that was played most recently comes last.
+pub data Archive { files: List<CaseFile> = [] }
+
+pub Archive is Json
+
+pub fn Archive.has(self, number: CaseNumber) -> Bool { @files.any(file => file.number == number) }
+
+pub fn Archive.file(self, number: CaseNumber) -> CaseFile {
+  @files.first_where(file => file.number == number) else CaseFile { number }
+}
+
+pub fn Archive.update(edit self, number: CaseNumber, change: fn(edit CaseFile)) {
+  var file = @file(number)
+  change(edit file)
+  @files.retain(other => other.number != number)
+  @files.push(file)
+}
+
+pub fn Archive.case_to_resume(self) -> CaseNumber? {
+  latest = try @files.last()
+  if latest.accusation is none { latest.number } else { none }
+}

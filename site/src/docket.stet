@@ -1,0 +1,48 @@
+// Which case is open, and its saved file. The address names the case, so that it can be shared.
+import router
+import storage
+import ./archive { Archive }
+import ./smell { Explanation, Group }
+import ./trial { CaseNumber, last_case_number }
+
+live saved = storage.slot("deodorant-judge.cases", Archive {})
+pub live archive = @saved.value
+
+// The case for an address that doesn't name one.
+var default_number = @archive.case_to_resume() else unplayed_number()
+
+live linked_number = parse_number(router.query("case") else "")
+pub live number = @linked_number else @default_number
+pub live file = @archive.file(@number)
+
+task keep_case_in_address {
+  run while @linked_number is none
+
+  router.replace("?case={@number}")
+}
+
+fn parse_number(text: Str) -> CaseNumber? { CaseNumber.of(try text.to_int()) }
+
+fn unplayed_number() -> CaseNumber {
+  start = Random.below(last_case_number)
+  for step in 0..last_case_number {
+    candidate = 1 + (start + step) % last_case_number
+    if not @archive.has(candidate) { return candidate }
+  }
+
+  1 + start
+}
+
+pub fn open_new_case() { router.push("?case={unplayed_number()}") }
+
+pub fn record_sniff(case: CaseNumber, group: Group) {
+  @saved.change(it => it.update(case, file => file.sniff(group)))
+}
+
+pub fn record_hint(case: CaseNumber) {
+  @saved.change(it => it.update(case, file => file.take_hint()))
+}
+
+pub fn record_accusation(case: CaseNumber, accusation: Explanation) {
+  @saved.change(it => it.update(case, file => file.accuse(accusation)))
+}

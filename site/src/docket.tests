@@ -1,0 +1,82 @@
+import test_tabs { css, open_tab, wait }
+import ./playing { guess, name_culprits, open_case_two, pick, prove_case_two, sniff }
+
+with test_tabs
+
+test "a reload gives back neither sniffs nor hints, and the front door leads to the open case" {
+  tab = open_case_two()
+  sniff(tab, "Cleo")
+  tab.click("Ask the clerk (3)")
+  tab.reload()
+  expect tab.is_visible("11 sniffs left") and tab.is_visible("Ask the clerk (2)")
+  tab.visit("/")
+  expect tab.address() == "/?case=2" and tab.texts(css("td.left")) == ["342"]
+}
+
+test "a closed case stays closed, and the front door then leads to a new one" {
+  tab = open_case_two()
+  guess(tab, "Ada Bo Cleo")
+  tab.reload()
+  expect tab.texts(css(".stamp")) == ["wrong"]
+  tab.visit("/")
+  expect tab.is_visible("12 sniffs left") and tab.address() != "/?case=2"
+}
+
+test "an address with a bad number opens a real case" {
+  tab = open_tab("/?case={each("0", "100000", "-4", "soap", "")}")
+  (_, linked) = tab.address().cut('=')
+  expect tab.texts(css(".case-number")) == ["Case {linked else ""}"]
+  expect tab.is_visible("12 sniffs left")
+}
+
+test "going back in the middle of a sniff spends it on neither case" {
+  tab = open_case_two()
+  prove_case_two(tab)
+  tab.click("Next case")
+  pick(tab, "Ada")
+  tab.click("Sniff")
+  tab.back()
+  wait(3s)
+  expect tab.count(css(".inked")) == 3
+  tab.forward()
+  expect tab.is_visible("12 sniffs left") and tab.is_disabled("Sniff")
+}
+
+test "two tabs that sniff at once share one nose" {
+  (one, other) = (open_case_two(), open_case_two())
+  for _ in 0..11 { sniff(one, "Ada") }
+  pick(one, "Cleo")
+  pick(other, "Bo")
+  one.click("Sniff")
+  wait(100ms)
+  other.click("Sniff")
+  wait(3s)
+  for tab in [one, other] {
+    expect tab.is_visible("0 sniffs left")
+    expect tab.texts(css("tbody tr:nth-child(12) .member")) == ["C"]
+  }
+}
+
+test "a second tab can't overturn an accusation" {
+  (one, other) = (open_case_two(), open_case_two())
+  name_culprits(other, "Cleo Otto Femi")
+  other.click("Accuse")
+  guess(one, "Ada Bo Cleo")
+  if other.is_visible("Accuse anyway") { other.click("Accuse anyway") }
+  expect one.texts(css(".stamp")) == ["wrong"] and other.texts(css(".stamp")) == ["wrong"]
+}
+
+test "the game can be played when nothing can be saved" {
+  tab = open_case_two()
+  tab.set_storage_full(true)
+  prove_case_two(tab)
+  expect tab.texts(css(".stamp")) == ["proved"]
+}
+
+test "a save that's damaged is passed over" {
+  tab = open_case_two()
+  tab.store(:local, "deodorant-judge.cases", `{"files":[{"number":2,"groups":[[20]]}]}`)
+  tab.reload()
+  sniff(tab, "Cleo")
+  expect tab.texts(css("td.left")) == ["342"]
+}
