@@ -28,10 +28,6 @@ body { background: radial-gradient(120% 100% at 50% 0, #215553, transparent 80%)
 .game { max-width: 1380px; margin: auto; padding: 0 20px 20px; background: none; color: var(--ink) }
 .game > main { display: grid; grid-template-columns: minmax(0, 1fr); gap: 18px; align-items: start; padding: 0 }
 
-.masthead { display: flex; flex-wrap: wrap; align-items: center; gap: 2px 16px; padding: 10px 0; color: var(--paper) }
-.masthead h1 { margin: 0; font-size: 1.85rem; font-weight: 700; letter-spacing: -0.01em }
-.case-number { margin: 0 auto 0 0; color: var(--brass); font: italic 1.1rem var(--font-heading) }
-
 .sheet { border-radius: 14px; background: var(--paper); box-shadow: 0 6px 24px #0005; overflow: clip }
 
 /* Whatever has a role or a verdict takes its colors from these. */
@@ -39,6 +35,13 @@ body { background: radial-gradient(120% 100% at 50% 0, #215553, transparent 80%)
 .cologne { --tone: var(--cologne); --tone-ink: var(--cologne-ink) }
 .passes { --tone: var(--fresh); --tone-ink: var(--fresh-ink) }
 .tag { padding: 1px 7px; border-radius: 6px; background: var(--tone); color: var(--ink); font-weight: 700; white-space: nowrap }
+
+.proved { color: #17615e }
+.lucky { color: #a05f00 }
+.wrong { color: var(--red-ink) }
+
+dialog { background: var(--paper); color: var(--ink) }
+dialog h2 { font: 700 1.6rem var(--font-heading) }
 
 /* The bar stays in reach when the window is too short for the whole courtroom. */
 .action-bar {
@@ -72,8 +75,6 @@ body { background: radial-gradient(120% 100% at 50% 0, #215553, transparent 80%)
 
 @media (width < 640px) {
   .game { padding: 0 6px 12px }
-  .masthead { padding: 8px 6px }
-  .masthead h1 { font-size: 1.45rem }
 }
 
 @media (prefers-reduced-motion: reduce) {

@@ -1,18 +1,16 @@
 import widgets/dialog { ConfirmDialog }
+import widgets/toasts { ToastList }
 import widgets/tooltips { Tooltips }
 import ./court
 import ./desk { Desk }
-import ./docket
+import ./masthead { Masthead }
 import ./notebook_page { NotebookPage }
 import ./report_sheet { ReportSheet }
 import ./stage { Stage }
 
 view Page() {
   <div class="game light">
-    <header class="masthead">
-      <h1>"The Deodorant Judge"</h1>
-      <p class="case-number">"Case {docket.number}"</p>
-    </header>
+    <Masthead/>
     <main>
       <div class="courtroom sheet">
         <Stage/>
@@ -21,6 +19,7 @@ view Page() {
       <NotebookPage/>
     </main>
     <ConfirmDialog/>
+    <ToastList/>
     <Tooltips/>
   </div>
 }

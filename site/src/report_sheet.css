@@ -13,9 +13,6 @@
   rotate: -5deg;
   animation: stamp 0.3s ease-in;
 }
-.proved { color: #17615e }
-.lucky { color: #a05f00 }
-.wrong { color: var(--red-ink) }
 @keyframes stamp { from { opacity: 0; scale: 2.5 } }
 
 .accused { display: flex; gap: 6px; margin: 0; padding: 0; list-style: none }

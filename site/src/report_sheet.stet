@@ -5,6 +5,7 @@ import ./clerk
 import ./court
 import ./docket
 import ./figure { Portrait }
+import ./share { ShareButton }
 import ./trial { Report }
 import ./wording { masking, par, reasoning }
 
@@ -23,6 +24,7 @@ pub view ReportSheet(report: Report) {
       <p class="muted">{par(clerk.work_alone(report.truth))}</p>
     </div>
     <div class="action-bar">
+      <ShareButton outcome={report.outcome}/>
       <button class="main-action" on.click={docket.open_new_case()}>"Next case"</button>
     </div>
   </section>

@@ -1,0 +1,49 @@
+// The player's record, and a way back to any case.
+import widgets/dialog
+import ./archive { CaseFile }
+import ./docket
+import ./trial { Outcome }
+
+pub view CaseFiles(on.close) {
+  live files = docket.archive.files.reversed()
+
+  <dialog.Dialog aria-label="Case files" on.close={on.close()}>
+    <h2>"Case files"</h2>
+    <dl class="tally">
+      for outcome in Outcome.all {
+        <div class={outcome.name}>
+          <dt>{outcome.name}</dt>
+          <dd>{@files.count(file => file.outcome == some(outcome))}</dd>
+        </div>
+      }
+    </dl>
+    if @files.is_empty() {
+      <p>"Nothing is on file yet. A case is filed at its first sniff."</p>
+    }
+    <ul class="files">
+      for position, file in @files key position {
+        <li>
+          <a href="?case={file.number}" on.click={on.close()}>"Case {file.number}"</a>
+          <span class="muted">{effort(file)}</span>
+          <b class={file.outcome?.name else "open"}>{file.outcome?.name else "open"}</b>
+        </li>
+      }
+    </ul>
+    <footer>
+      <button on.click={on.close()}>"Close"</button>
+      <button
+        class="primary"
+        on.click={
+          docket.open_new_case()
+          on.close()
+        }
+      >
+        "Start a new case"
+      </button>
+    </footer>
+  </dialog.Dialog>
+}
+
+pub fn effort(file: CaseFile) -> Text {
+  "{file.groups.size.with_noun("sniff", "sniffs")}, {file.advised.size.with_noun("hint", "hints")}"
+}

@@ -1,0 +1,19 @@
+// The title, and the buttons that are always there.
+import icons { Icon }
+import ./case_files { CaseFiles }
+import ./docket
+
+pub view Masthead() {
+  var shows_files = false
+
+  <header class="masthead">
+    <h1>"The Deodorant Judge"</h1>
+    <p class="case-number">"Case {docket.number}"</p>
+    <nav>
+      <button class="ghost" on.click={@shows_files = true}>
+        <Icon name={icons.folder_open}/><span>"Case files"</span>
+      </button>
+    </nav>
+  </header>
+  if @shows_files { <CaseFiles on.close={@shows_files = false}/> }
+}

@@ -1,0 +1,34 @@
+// A result to send to a friend. It names nobody, so they can still play the case.
+import browser
+import icons { Icon }
+import widgets/toasts
+import ./case_files { effort }
+import ./court
+import ./docket
+import ./smell { Verdict }
+import ./trial { Outcome }
+
+pub view ShareButton(outcome: Outcome) {
+  <button on.click={await copy_result(outcome)}>
+    <Icon name={icons.share_2}/>"Challenge a friend"
+  </button>
+}
+
+table emoji(verdict: Verdict) -> Str {
+  :stinks => "🤢"
+  :passes => "🌼"
+}
+
+fn copy_result(outcome: Outcome) {
+  lines = [
+    "The Deodorant Judge, case {docket.number}: {outcome.name} ({effort(docket.file)})",
+    court.notebook.sniffs.map(sniff => emoji(sniff.verdict)).join(""),
+    window.location.href,
+  ]
+
+  if await Clipboard.write(lines.join("\n")) {
+    toasts.show("Your result and a link to this case are copied.", kind: :success)
+  } else {
+    toasts.show("This browser wouldn't copy it. Send the page's address instead.", kind: :error)
+  }
+}
