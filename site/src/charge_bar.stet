@@ -11,7 +11,12 @@ pub view ChargeBar() {
     <div class="seats" role="group" aria-label="The accused">
       for seat in Seat.all { <SeatButton seat={seat}/> }
     </div>
-    <button class="main-action" disabled={court.theory is none} on.click={accuse()}>
+    <button
+      id="main-action"
+      class="main-action"
+      disabled={court.theory is none}
+      on.click={accuse()}
+    >
       "Accuse"
     </button>
     <p class="assessment" role="status">

@@ -20,7 +20,6 @@ view Card(person: Person) {
     class.stinker={@charged_as == some(:stinker)}
     class.cologne={@charged_as == some(:cologne)}
     class.cleared={@standing == :cleared}
-    id="volunteer-{person}"
     aria-label={name_of(person)}
     aria-describedby="notes-on-{person}"
     aria-pressed={@is_picked}

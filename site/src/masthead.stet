@@ -2,18 +2,24 @@
 import icons { Icon }
 import ./case_files { CaseFiles }
 import ./docket
+import ./help { Help }
 
 pub view Masthead() {
+  var shows_help = false
   var shows_files = false
 
   <header class="masthead">
     <h1>"The Deodorant Judge"</h1>
     <p class="case-number">"Case {docket.number}"</p>
     <nav>
+      <button class="ghost" on.click={@shows_help = true}>
+        <Icon name={icons.book_open}/><span>"How to play"</span>
+      </button>
       <button class="ghost" on.click={@shows_files = true}>
         <Icon name={icons.folder_open}/><span>"Case files"</span>
       </button>
     </nav>
   </header>
+  if @shows_help { <Help on.close={@shows_help = false}/> }
   if @shows_files { <CaseFiles on.close={@shows_files = false}/> }
 }

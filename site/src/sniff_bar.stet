@@ -18,7 +18,12 @@ pub view SniffBar() {
       <Icon name={icons.lightbulb}/>
       "Ask the clerk ({docket.file.hints_left()})"
     </button>
-    <button class="main-action" disabled={not court.can_sniff} on.click={court.sniff()}>
+    <button
+      id="main-action"
+      class="main-action"
+      disabled={not court.can_sniff}
+      on.click={court.sniff()}
+    >
       "Sniff"
     </button>
   </div>

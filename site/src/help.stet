@@ -1,0 +1,58 @@
+// How to play.
+import widgets/dialog
+import widgets/shortcuts { KeyCaps }
+import ./figure { Portrait }
+import ./smell { Explanation, Group, Person }
+
+// The examples get their verdicts from the real rule, on this made-up case.
+const pretend = Explanation { first: 6, second: 19, cologne: 11 }
+
+pub view Help(on.close) {
+  <dialog.Dialog aria-label="How to play" class="help" on.close={on.close()}>
+    <h2 tabindex="-1" autofocus>"How to play"</h2>
+    <p>
+      "Two volunteers' deodorant has failed, and a third wears an overpowering cologne. Send any group into the booth, and the judge says whether it stinks. His nose is good for twelve sniffs."
+    </p>
+    <div class="examples">
+      <Example people={[0, 1, 2]} caption="No stinker"/>
+      <Example people={[0, 1, 6]} caption="A stinker"/>
+      <Example people={[0, 11, 6]} caption="A stinker and the cologne"/>
+    </div>
+    <p>
+      "So a pass may be a cover-up, but a stink tells you two things: a stinker is inside, and the cologne is not."
+    </p>
+    <p>
+      "There are 3,420 explanations to start with, and twelve sniffs are only just enough. Overlap your groups so that each sniff cuts what's left about in half."
+    </p>
+    <p>
+      "You get one accusation. If it's right and nothing else fits your sniffs, it's "
+      <b class="proved">"proved"</b>
+      ". If it's right but something else fits too, you were "
+      <b class="lucky">"lucky"</b>
+      "."
+    </p>
+    <p class="muted wide-only">
+      "Type "
+      <KeyCaps keys="a"/>
+      " to "
+      <KeyCaps keys="t"/>
+      " to pick volunteers, then "
+      <KeyCaps keys="enter"/>
+      " to sniff or accuse. "<KeyCaps keys="backspace"/>" empties the booth."
+    </p>
+    <footer><button class="primary" on.click={on.close()}>"Got it"</button></footer>
+  </dialog.Dialog>
+}
+
+view Example(people: [Person], caption: Str) {
+  verdict = pretend.verdict_on(Group.of(people))
+
+  <figure>
+    <div class="people">
+      for person in people {
+        <div class={pretend.role_of(person)?.name else "innocent"}><Portrait person={person}/></div>
+      }
+    </div>
+    <figcaption><b class="tag {verdict.name}">{verdict.name}</b>{caption}</figcaption>
+  </figure>
+}
