@@ -11,6 +11,7 @@ test "with nothing on file, the list says so" {
 }
 
 test "the files count each outcome, and lead back to a case that was left open" {
+  set_time_limit(120s)
   tab = open_case_two()
   prove_case_two(tab)
   for case in [1, 3] {

@@ -63,5 +63,5 @@ action accuse() {
   }
 
   // The browser's Back button can open another case while the question is up.
-  if docket.number == case { docket.record_accusation(case, theory) }
+  if docket.number == case { court.accuse(theory) }
 }

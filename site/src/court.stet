@@ -3,6 +3,7 @@ import ./charge { Charge, Seat }
 import ./clerk
 import ./docket
 import ./smell { Explanation, Group, Person }
+import ./sound
 
 const sniff_time = 1.5s
 
@@ -73,7 +74,7 @@ pub fn fill_booth(group: Group) {
 pub fn ask_clerk() {
   if not @can_ask_clerk { return }
   group = clerk.suggestion(@notebook) else return
-  docket.record_hint(docket.number)
+  docket.record_hint()
   fill_booth(group)
 }
 
@@ -81,11 +82,13 @@ pub action sniff() {
   skip if running
 
   if @booth.is_empty() { return }
+  sound.play_sniff()
   await sleep(sniff_time)
-  docket.record_sniff(docket.number, @booth)
+  docket.record_sniff(@booth)
   @is_reacting = true
+  if @reaction is some(latest) { sound.play_verdict(latest.verdict) }
   @booth = Group()
-  if @trial.notebook.remaining.size == 1 { @chosen_mode = :accusing }
+  if @notebook.remaining.size == 1 { @chosen_mode = :accusing }
 }
 
 pub fn open_seat(seat: Seat) { @charge.open_seat = seat }
@@ -94,4 +97,9 @@ pub fn adopt(explanation: Explanation) {
   if @is_locked { return }
   switch_to(:accusing)
   @charge = Charge.of(explanation)
+}
+
+pub fn accuse(accusation: Explanation) {
+  docket.record_accusation(accusation)
+  if @report is some(report) { sound.play_outcome(report.outcome) }
 }

@@ -1,7 +1,7 @@
 // Which case is open, and its saved file. The address names the case, so that it can be shared.
 import router
 import storage
-import ./archive { Archive }
+import ./archive { Archive, CaseFile }
 import ./smell { Explanation, Group }
 import ./trial { CaseNumber, last_case_number }
 
@@ -35,14 +35,15 @@ fn unplayed_number() -> CaseNumber {
 
 pub fn open_new_case() { router.push("?case={unplayed_number()}") }
 
-pub fn record_sniff(case: CaseNumber, group: Group) {
-  @saved.change(it => it.update(case, file => file.sniff(group)))
+pub fn record_sniff(group: Group) { amend(@number, file => file.sniff(group)) }
+
+pub fn record_hint() { amend(@number, file => file.take_hint()) }
+
+pub fn record_accusation(accusation: Explanation) {
+  amend(@number, file => file.accuse(accusation))
 }
 
-pub fn record_hint(case: CaseNumber) {
-  @saved.change(it => it.update(case, file => file.take_hint()))
-}
-
-pub fn record_accusation(case: CaseNumber, accusation: Explanation) {
-  @saved.change(it => it.update(case, file => file.accuse(accusation)))
+// The change is made to the newest saved file, so that a move from another tab isn't lost.
+fn amend(case: CaseNumber, change: pure fn(edit CaseFile)) {
+  @saved.change(it => it.update(case, change))
 }

@@ -3,6 +3,7 @@ import icons { Icon }
 import ./case_files { CaseFiles }
 import ./docket
 import ./help { Help }
+import ./sound
 
 pub view Masthead() {
   var shows_help = false
@@ -17,6 +18,12 @@ pub view Masthead() {
       </button>
       <button class="ghost" on.click={@shows_files = true}>
         <Icon name={icons.folder_open}/><span>"Case files"</span>
+      </button>
+      <button class="ghost" on.click={sound.toggle()}>
+        <Icon name={if sound.is_on { icons.volume_2 } else { icons.volume_x }}/>
+        <span>
+          if sound.is_on { "Mute" } else { "Unmute" }
+        </span>
       </button>
     </nav>
   </header>

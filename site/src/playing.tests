@@ -2,7 +2,12 @@
 import test_tabs { BrowserTab, open_tab, wait }
 
 // In case 2, Cleo and Otto are the stinkers, and Femi wears the cologne.
-pub fn open_case_two() -> BrowserTab { open_tab("/?case=2") }
+// The sound is turned off, since a test that plays any has to move to Chromium, which is slower.
+pub fn open_case_two(browser: Str = "tab") -> BrowserTab {
+  tab = open_tab("/?case=2", browser: browser)
+  if tab.is_visible("Mute") { tab.click("Mute") }
+  tab
+}
 
 pub fn pick(tab: BrowserTab, names: Str) {
   for name in names.words() { tab.click(name) }

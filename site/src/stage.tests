@@ -1,4 +1,4 @@
-import test_tabs { BrowserTab, css, open_tab, wait }
+import test_tabs { BrowserTab, css, wait }
 import ./playing { open_case_two, pick, sniff }
 
 with test_tabs
@@ -27,7 +27,7 @@ test "each stink gets a new reaction" {
 }
 
 fn reaction_to(names: Str, browser: Str) -> (Text, Text?) {
-  tab = open_tab("/?case=2", browser: browser)
+  tab = open_case_two(browser: browser)
   sniff(tab, names)
   (tab.texts(css(".speech")).join(""), tab.attribute(css(".judge"), "class"))
 }
