@@ -41,6 +41,7 @@ body { background: radial-gradient(120% 100% at 50% 0, #215553, transparent 80%)
 .wrong { color: var(--red-ink) }
 
 dialog { background: var(--paper); color: var(--ink) }
+dialog p { color: inherit }
 dialog h2 { font: 700 1.6rem var(--font-heading) }
 
 /* The bar stays in reach when the window is too short for the whole courtroom. */

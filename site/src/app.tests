@@ -30,3 +30,19 @@ test "the booth is locked during a sniff, and a double click is one sniff" {
   wait(5s)
   expect tab.texts(css(".sniffs-left")) == ["11 sniffs left"]
 }
+
+test "on a phone, the judge, every volunteer and the Sniff button are in view together" {
+  set_time_limit(120s)
+  tab = open_case_two()
+  tab.resize(375, 740)
+  pick(tab, "Tariq")
+  last = tab.bounding_box("Tariq")
+  expect last.y + last.height <= tab.bounding_box(css(".action-bar")).y
+  expect tab.bounding_box(css(".stage")).y >= 0.0
+  expect not tab.overflows_horizontally(css("html"))
+}
+
+test "clicking at random breaks nothing" {
+  set_time_limit(120s)
+  open_case_two().run_random_steps(80)
+}

@@ -42,5 +42,9 @@
 .legend { display: flex; align-items: center; gap: 5px; margin: 0; color: var(--faint-ink); font-size: 0.85rem }
 
 @media (width < 640px) {
-  .lineup { grid-template-columns: repeat(5, minmax(0, 1fr)) }
+  .lineup { grid-template-columns: repeat(7, minmax(0, 1fr)); gap: 5px 3px }
+  .volunteer { border-width: 1px; border-radius: 8px }
+  .volunteer :global(.portrait) { height: 46px }
+  .name { font-size: 0.78rem }
+  .notes { font-size: min(0.68rem, 2.8vw); letter-spacing: -0.03em }
 }

@@ -16,7 +16,7 @@ h2 { margin: 0; font: 700 1.5rem var(--font-heading) }
 .findings dd { margin: 0 }
 .footnote { margin: 0; color: var(--faint-ink); font: italic 0.95rem/1.35 var(--font-heading) }
 
-.shortlist { display: grid; grid-template-columns: 1fr 1fr; gap: 6px; margin: 0; padding: 0; list-style: none }
+.shortlist { display: grid; grid-template-columns: repeat(auto-fill, minmax(165px, 1fr)); gap: 6px; margin: 0; padding: 0; list-style: none }
 .shortlist li { margin: 0 }
 .shortlist button { gap: 3px; width: 100%; padding: 0 4px; background: white; font-size: 0.82rem; opacity: 1 }
 

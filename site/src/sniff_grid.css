@@ -17,9 +17,15 @@ td.verdict { color: var(--tone-ink); font-weight: 700 }
 .inked .member { background: var(--tone) }
 .penciled .member { outline: 1px dashed var(--ink); outline-offset: -1px; background: white }
 th.cleared { color: #998b80; font-weight: 400; text-decoration: line-through }
-.cleared .member { opacity: 0.4 }
+.cleared .member { opacity: 0.5 }
 @keyframes ink-in { from { background: var(--brass) } }
 
 .reuse { display: block; width: 21px; height: 22px; min-height: 0; padding: 0; border-radius: 5px; font-weight: 700; text-align: center; opacity: 1 }
 .reuse:enabled { box-shadow: inset 0 0 0 1px var(--rule); background: white }
 .reuse:enabled:hover { background: var(--brass) }
+
+@media (width < 640px) {
+  .sniff-grid { font-size: 0.7rem }
+  .verdict { width: 44px; padding-left: 3px }
+  .left { width: 32px }
+}
