@@ -58,6 +58,9 @@ dialog h2 { font: 700 1.6rem var(--font-heading) }
   background: var(--paper);
 }
 
+.action-bar > button:not(.main-action) { border: 1px solid var(--rule); background: white }
+.action-bar > button:not(.main-action):enabled:hover { border-color: var(--ink) }
+
 .main-action {
   height: 46px;
   padding: 0 26px;
@@ -71,7 +74,7 @@ dialog h2 { font: 700 1.6rem var(--font-heading) }
 .main-action:enabled:active { box-shadow: none; translate: 0 3px }
 
 @media (width >= 1040px) {
-  .game > main { grid-template-columns: minmax(0, 1.75fr) minmax(0, 1fr) }
+  .game > main { grid-template-columns: minmax(0, 1.75fr) minmax(400px, 1fr); align-items: stretch }
 }
 
 @media (width < 640px) {

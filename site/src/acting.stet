@@ -63,12 +63,21 @@ pub fn reacting_to(verdict: Verdict, sniffs: [Sniff]) -> Act {
   }
 }
 
+// When a sniff ends the testing, the judge says so in place of his joke.
+pub fn settling(reaction: Act) -> Act {
+  Act { ..reaction, remark: "And that settles it! One explanation is left. Name the culprits." }
+}
+
+pub fn giving_out(reaction: Act) -> Act {
+  Act { ..reaction, remark: "And that was my last sniff. You will have to guess the rest." }
+}
+
 pub fn between_sniffs(sniffs: [Sniff]) -> Act {
   if sniffs.is_empty() {
     return Act {
       mood: :waiting,
       headline: "Name all three.",
-      remark: "Two of these people stink. A third wears a cologne so strong that any group with them in it passes. Send me groups to sniff.",
+      remark: "Two of the twenty stink. A third wears a cologne so strong that any group with them in it passes. Send me groups to sniff.",
     }
   }
 

@@ -48,6 +48,7 @@ test "backing out of a guess keeps the case, the names and the half-filled booth
 test "proof leads straight to the accusation, which needs no second thought" {
   tab = open_case_two()
   for names in ["Cleo", "Otto", "Cleo Femi"] { sniff(tab, names) }
+  expect tab.has_text(css(".speech"), "One explanation is left.")
   pick(tab, "Otto Cleo Femi")
   expect assessed(tab) == "No other explanation fits. You have proof."
   tab.click("Accuse")
@@ -58,6 +59,7 @@ test "after the twelfth sniff, all that's left is to accuse" {
   tab = open_case_two()
   for _ in 0..12 { sniff(tab, "Ada") }
   expect tab.texts(css(".sniffs-left")) == ["0 sniffs left"]
+  expect tab.has_text(css(".speech"), "that was my last sniff")
   expect tab.count(css(".nose-meter .spent")) == 12
   expect tab.is_disabled("Test a group") and tab.is_disabled("Reuse group 1")
   pick(tab, "Bo")

@@ -25,6 +25,7 @@ pub live trial = docket.file.replay()
 pub live notebook = @trial.notebook
 pub live report = @trial.report()
 pub live is_nose_spent = @trial.sniffs_left() == 0
+pub live is_solved = @notebook.remaining.size == 1
 pub live mode: Mode = if @is_nose_spent { :accusing } else { @chosen_mode }
 pub live reaction = if @is_reacting and @report is none { @notebook.sniffs.last() } else { none }
 pub live is_sniffing = sniff.running
@@ -32,8 +33,7 @@ pub live is_locked = @is_sniffing or @report is not none
 pub live can_fill_booth = not @is_locked and not @is_nose_spent
 pub live can_sniff = @can_fill_booth and @mode == :testing and not @booth.is_empty()
 
-pub live can_ask_clerk =
-  @can_fill_booth and @notebook.remaining.size > 1 and docket.file.can_take_hint()
+pub live can_ask_clerk = @can_fill_booth and not @is_solved and docket.file.can_take_hint()
 
 // The accusation that the player is weighing or has made.
 pub live theory =
@@ -88,7 +88,7 @@ pub action sniff() {
   @is_reacting = true
   if @reaction is some(latest) { sound.play_verdict(latest.verdict) }
   @booth = Group()
-  if @notebook.remaining.size == 1 { @chosen_mode = :accusing }
+  if @is_solved { @chosen_mode = :accusing }
 }
 
 pub fn open_seat(seat: Seat) { @charge.open_seat = seat }

@@ -2,6 +2,7 @@
 .notebook {
   display: grid;
   gap: 12px;
+  align-content: start;
   padding: 30px 14px 16px;
   background: radial-gradient(circle, var(--wall) 4.5px, transparent 5.5px) 0 4px / 26px 22px round no-repeat var(--paper);
 }
@@ -18,7 +19,7 @@ h2 { margin: 0; font: 700 1.5rem var(--font-heading) }
 
 .shortlist { display: grid; grid-template-columns: repeat(auto-fill, minmax(165px, 1fr)); gap: 6px; margin: 0; padding: 0; list-style: none }
 .shortlist li { margin: 0 }
-.shortlist button { gap: 3px; width: 100%; padding: 0 4px; background: white; font-size: 0.82rem; opacity: 1 }
+.shortlist button { gap: 3px; width: 100%; padding: 0 4px; border: 1px solid var(--rule); background: white; font-size: 0.82rem; opacity: 1 }
 
 @media (width < 640px) {
   .notebook { padding-inline: 8px }

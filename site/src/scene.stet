@@ -10,7 +10,14 @@ pub live act = if court.report is some(report) {
 } else if court.is_sniffing {
   acting.inhaling
 } else if court.reaction is some(latest) {
-  acting.reacting_to(latest.verdict, court.notebook.sniffs)
+  reaction = acting.reacting_to(latest.verdict, court.notebook.sniffs)
+  if court.is_solved {
+    acting.settling(reaction)
+  } else if court.is_nose_spent {
+    acting.giving_out(reaction)
+  } else {
+    reaction
+  }
 } else if court.mode == :accusing {
   acting.awaiting_names(court.is_nose_spent)
 } else {

@@ -1,4 +1,4 @@
-.forecast { display: grid; flex: 1 1 240px; gap: 3px; align-content: center; height: 42px; margin-right: 8px }
+.forecast { display: grid; flex: 1 1 170px; gap: 3px; align-content: center; height: 42px; margin-right: 8px }
 .forecast p { margin: 0; color: var(--faint-ink); font: 1rem/1.15 var(--font-heading) }
 .forecast .wasted { color: var(--red-ink) }
 .branches { display: flex; justify-content: space-between }
@@ -9,8 +9,13 @@
 /* This marks the even split to aim for. */
 .balance::after { content: ""; position: absolute; inset: 0 auto 0 calc(50% - 1px); border-left: 2px solid var(--ink) }
 
+@container (width < 720px) {
+  .forecast p { font-size: 0.9rem }
+  button:not(.main-action) { padding-inline: 8px; font-size: 0.82rem }
+}
+
 @media (width < 640px) {
   .forecast { flex-basis: 100%; margin: 0 }
-  button:not(.main-action) { padding-inline: 8px; font-size: 0.82rem }
+  button :global(svg) { display: none }
   .main-action { flex: 1; padding-inline: 0 }
 }

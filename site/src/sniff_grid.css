@@ -8,7 +8,7 @@ col:is(.stinker, .cologne) { background: color-mix(in srgb, var(--tone) 45%, tra
 .objection { outline: 2px solid var(--red-ink); outline-offset: -1px }
 
 .position { width: 24px }
-.verdict { width: 50px; padding-left: 5px; text-align: left }
+.verdict { width: 55px; padding-left: 5px; text-align: left }
 .left { width: 36px; padding-right: 3px; text-align: right; font-variant-numeric: tabular-nums }
 td.verdict { color: var(--tone-ink); font-weight: 700 }
 
@@ -26,6 +26,6 @@ th.cleared { color: #998b80; font-weight: 400; text-decoration: line-through }
 
 @media (width < 640px) {
   .sniff-grid { font-size: 0.7rem }
-  .verdict { width: 44px; padding-left: 3px }
+  .verdict { width: 47px; padding-left: 3px }
   .left { width: 32px }
 }
