@@ -34,4 +34,5 @@ pub fn prove_case_two(tab: BrowserTab) {
   for names in ["Cleo", "Otto", "Cleo Femi"] { sniff(tab, names) }
   pick(tab, "Otto Cleo Femi")
   tab.click("Accuse")
+  wait(1s)
 }

@@ -10,6 +10,14 @@ import ./trial { Report }
 import ./wording { masking, par, reasoning }
 
 pub view ReportSheet(report: Report) {
+  // Next case appears where Accuse was, so without a pause a double click would skip the report.
+  var can_move_on = false
+
+  task pause {
+    await sleep(700ms)
+    @can_move_on = true
+  }
+
   <section class="report" aria-label="Final report" tabindex="-1" autofocus>
     <div class="finding">
       <h2 class="stamp {report.outcome.name}">{report.outcome.name}</h2>
@@ -25,7 +33,9 @@ pub view ReportSheet(report: Report) {
     </div>
     <div class="action-bar">
       <ShareButton outcome={report.outcome}/>
-      <button class="main-action" on.click={docket.open_new_case()}>"Next case"</button>
+      <button class="main-action" disabled={not @can_move_on} on.click={docket.open_new_case()}>
+        "Next case"
+      </button>
     </div>
   </section>
 }

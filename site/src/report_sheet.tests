@@ -1,4 +1,4 @@
-import test_tabs { css }
+import test_tabs { css, wait }
 import ./playing { guess, open_case_two, prove_case_two, sniff }
 
 with test_tabs
@@ -57,4 +57,13 @@ test "the next case starts afresh" {
   expect tab.is_visible("12 sniffs left") and tab.is_disabled("Sniff")
   tab.click("Name the culprits")
   expect tab.texts(css(".seat strong")) == ["?", "?", "?"]
+}
+
+test "the second half of a double click can't skip the report" {
+  tab = open_case_two()
+  guess(tab, "Ada Bo Cleo")
+  wait(400ms)
+  expect tab.is_disabled("Next case")
+  wait(1s)
+  expect tab.is_enabled("Next case")
 }
