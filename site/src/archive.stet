@@ -1,5 +1,5 @@
-// What's saved between visits. A file holds only the player's moves, so verdicts are always worked
-// out afresh, and nothing that's saved can make the notebook lie.
+// What's saved between visits. A file holds the player's moves and no verdicts. Those are worked
+// out afresh, so nothing that's saved can make the notebook or the report lie.
 import json { Json }
 import ./smell { Explanation, Group, Person }
 import ./trial { CaseNumber, Outcome, Trial, culprits_of }

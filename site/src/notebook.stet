@@ -112,6 +112,8 @@ pub fn Notebook.standing(self, person: Person) -> Standing {
 }
 
 pub fn Notebook.people_who_are(self, standing: Standing) -> List<Person> {
+  claim every person: Person { result.has(person) == (@standing(person) == standing) }
+
   everyone().filter(person => @standing(person) == standing)
 }
 

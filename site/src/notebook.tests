@@ -43,3 +43,45 @@ test "the objections are the sniffs that would have gone the other way" {
   expect notebook.objections_to(Explanation { first: 4, second: 6, cologne: 9 }) == []
   expect notebook.objections_to(Explanation { first: 4, second: 5, cologne: 8 }) == [1, 2]
 }
+
+// This counts ordered triples and reads the rule its own way, so it shares no code with the
+// notebook.
+fn slow_count(
+  sniffs: [(List<Person>, Verdict)],
+  is_wanted: fn(Person, Person, Person) -> Bool,
+) -> Int {
+  var triples = 0
+  for one in 0..20 {
+    for other in 0..20 {
+      for wearer in 0..20 {
+        if one == other or wearer == one or wearer == other { continue }
+        is_fit = sniffs.all(((people, verdict)) => {
+          (verdict == :passes)
+            == (people.has(wearer) or people.all(it => it != one and it != other))
+        })
+
+        if is_fit and is_wanted(one, other, wearer) { triples += 1 }
+      }
+    }
+  }
+
+  triples / 2
+}
+
+test "the counts match a slow model" (
+  groups: [List<Person>; 3],
+  truth: Explanation,
+  person: Person,
+) {
+  set_time_limit(120s)
+  sniffs = groups.map(people => (people, truth.verdict_on(Group.of(people))))
+  notebook = notebook_of(sniffs)
+  for done, count in notebook.progress() {
+    expect count == slow_count(sniffs[..done], (_, _, _) => true)
+  }
+
+  expect notebook.count_naming(person, :stinker)
+    == slow_count(sniffs, (one, other, _) => one == person or other == person)
+  expect notebook.count_naming(person, :cologne)
+    == slow_count(sniffs, (_, _, wearer) => wearer == person)
+}

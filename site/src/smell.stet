@@ -33,13 +33,23 @@ pub fn Group.of(people: [Person]) -> Group {
 
 pub fn Group.has(self, person: Person) -> Bool { @is_in[person] }
 
-pub fn Group.is_empty(self) -> Bool { not @is_in.has(true) }
+pub fn Group.is_empty(self) -> Bool {
+  claim result == (every person: Person { not @has(person) })
 
-pub fn Group.members(self) -> List<Person> { everyone().filter(person => @has(person)) }
+  not @is_in.has(true)
+}
+
+pub fn Group.members(self) -> List<Person> {
+  claim every person: Person { result.has(person) == @has(person) }
+
+  everyone().filter(person => @has(person))
+}
 
 pub fn Group.toggle(edit self, person: Person) { @is_in[person] = not @is_in[person] }
 
 pub fn everyone() -> List<Person> {
+  claim every person: Person { result.has(person) }
+
   var people = List<Person>()
   for person in 0..volunteer_count { people.push(person) }
   people

@@ -1,0 +1,21 @@
+test "a file replays, after being saved, as the game that was played" (
+  number: CaseNumber,
+  groups: List<List<Person>>,
+  accusation: Explanation?,
+) {
+  set_time_limit(120s)
+  var played = Trial(culprits_of(number)), file = CaseFile { number }
+  for people in groups[..min(groups.size, 14)] {
+    _ = played.sniff(Group.of(people))
+    file.sniff(Group.of(people))
+  }
+
+  if accusation is some(named) {
+    played.accuse(named)
+    file.accuse(named)
+  }
+
+  loaded = json.decode<CaseFile>(json.encode(file))
+  expect loaded.replay() == played
+  expect loaded.outcome == played.report()?.outcome
+}
