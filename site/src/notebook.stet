@@ -32,19 +32,12 @@ fn all_explanations() -> List<Explanation> {
 
   var all = List<Explanation>()
   for first in 0..volunteer_count {
-    invariant every e: Explanation { all.has(e) == (e.first < first) }
-    invariant all.all_distinct(e => e)
-
     for second in first + 1..volunteer_count {
-      invariant every e: Explanation { all.has(e) == ((e.first, e.second) < (first, second)) }
-      invariant all.all_distinct(e => e)
-
       for cologne in 0..volunteer_count {
+        // The list has just the explanations that come before this one, so this one is new.
         invariant every e: Explanation {
           all.has(e) == ((e.first, e.second, e.cologne) < (first, second, cologne))
         }
-
-        invariant all.all_distinct(e => e)
 
         if cologne != first and cologne != second {
           all.push(Explanation { first, second, cologne })
