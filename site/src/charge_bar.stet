@@ -3,7 +3,6 @@ import widgets/dialog
 import ./cast { name_of }
 import ./charge { Seat }
 import ./court
-import ./docket
 import ./wording { assessment }
 
 pub view ChargeBar() {
@@ -49,7 +48,6 @@ action accuse() {
   skip if running
 
   theory = court.theory else return
-  case = docket.number
   if court.notebook.remaining != [theory] {
     detail = "{assessment(court.notebook, theory)} You get only one accusation."
     if not await dialog.confirm(
@@ -62,6 +60,5 @@ action accuse() {
     }
   }
 
-  // The browser's Back button can open another case while the question is up.
-  if docket.number == case { court.accuse(theory) }
+  court.accuse(theory)
 }

@@ -42,6 +42,34 @@ test "going back in the middle of a sniff spends it on neither case" {
   expect tab.is_visible("12 sniffs left") and tab.is_disabled("Sniff")
 }
 
+test "a sniff that's interrupted is over, even if the player comes straight back" {
+  tab = open_case_two()
+  prove_case_two(tab)
+  tab.click("Next case")
+  pick(tab, "Ada")
+  tab.click("Sniff")
+  tab.back()
+  tab.forward()
+  expect tab.is_enabled("Bo")
+  pick(tab, "Bo")
+  wait(3s)
+  expect tab.is_visible("12 sniffs left")
+}
+
+test "going back drops an unconfirmed accusation, so it's made in neither case" {
+  tab = open_case_two()
+  tab.click("Case files")
+  tab.click("Start a new case")
+  name_culprits(tab, "Ada Bo Cleo")
+  tab.click("Accuse")
+  expect tab.is_visible("Accuse anyway")
+  tab.back()
+  expect not tab.is_visible("Accuse anyway")
+  expect tab.texts(css(".case-number")) == ["Case 2"] and tab.is_visible("12 sniffs left")
+  tab.forward()
+  expect tab.is_visible("12 sniffs left")
+}
+
 test "two tabs that sniff at once share one nose" {
   (one, other) = (open_case_two(), open_case_two())
   for _ in 0..11 { sniff(one, "Ada") }

@@ -35,6 +35,9 @@ test "a wrong guess is reported with the truth, and with the name that was mista
   expect tab.texts(css(".reasons p"))[..2]
     == [the_truth, "Your accusation fit the notebook, but it was a 1 in 2 guess."]
   expect tab.texts(css(".accused li")) == ["Cleo ✓", "Otto ✓", "Gus ✗"]
+
+  // The grid lights up the true wearer, Femi, whose column is the seventh.
+  expect tab.count(css("col.cologne:nth-child(7)")) == 1 and tab.count(css("col.cologne")) == 1
   expect tab.attribute(css(".stage"), "aria-label")
     == "The judge is wincing. In the booth: Cleo, Otto and Femi."
 }

@@ -9,6 +9,8 @@ test "the forecast is what the notebook then shows" {
 
   // Any of the 18 outsiders wears the cologne, and 35 of the 171 pairs have Ada or Cleo.
   expect tab.texts(css(".branches span")) == ["630 left if it stinks", "2,790 if it passes"]
+  expect tab.attribute(css(".balance .stinks"), "style") is some(left) and left.contains("630")
+  expect tab.attribute(css(".balance .passes"), "style") is some(right) and right.contains("2790")
   sniff(tab, "")
   expect tab.texts(css(".remaining")) == ["630 explanations left"]
 }
