@@ -77,7 +77,7 @@ pub fn between_sniffs(sniffs: [Sniff]) -> Act {
     return Act {
       mood: :waiting,
       headline: "Name all three.",
-      remark: "Two of the twenty stink. A third wears a cologne so strong that any group with them in it passes. Send me groups to sniff.",
+      remark: "Two of the twenty stink. A third wears a cologne so strong that any group they join passes my sniff.",
     }
   }
 

@@ -5,6 +5,8 @@ test "a file replays, after being saved, as the game that was played" (
 ) {
   set_time_limit(120s)
   var played = Trial(culprits_of(number)), file = CaseFile { number }
+
+  // Fourteen groups are enough to run past the end of the nose.
   for people in groups[..min(groups.size, 14)] {
     _ = played.sniff(Group.of(people))
     file.sniff(Group.of(people))

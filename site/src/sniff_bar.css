@@ -10,12 +10,12 @@
 .balance::after { content: ""; position: absolute; inset: 0 auto 0 calc(50% - 1px); border-left: 2px solid var(--ink) }
 
 @container (width < 720px) {
-  .forecast p { font-size: 0.9rem }
+  .forecast p { font-size: 0.88rem }
+  button :global(svg) { display: none }
   button:not(.main-action) { padding-inline: 8px; font-size: 0.82rem }
 }
 
 @media (width < 640px) {
   .forecast { flex-basis: 100%; margin: 0 }
-  button :global(svg) { display: none }
   .main-action { flex: 1; padding-inline: 0 }
 }
