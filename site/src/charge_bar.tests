@@ -34,6 +34,14 @@ test "a theory is checked against each sniff" {
   expect assessed(tab) == "That can't be right: it doesn't fit sniff 2."
 }
 
+test "a coin toss is called a guess, and isn't said to be settled" {
+  tab = open_case_two()
+  for names in ["Cleo", "Otto", "Cleo Femi Gus"] { sniff(tab, names) }
+  expect not tab.has_text(css(".speech"), "One explanation is left.") and tab.is_visible("Sniff")
+  name_culprits(tab, "Cleo Otto Femi")
+  expect assessed(tab) == "That fits the notebook, but it's a 1 in 2 guess."
+}
+
 test "backing out of a guess keeps the case, the names and the half-filled booth" {
   tab = open_case_two()
   pick(tab, "Gus Hana")

@@ -25,7 +25,7 @@ pub live trial = docket.file.replay()
 pub live notebook = @trial.notebook
 pub live report = @trial.report()
 pub live is_nose_spent = @trial.sniffs_left() == 0
-pub live is_solved = @notebook.remaining.size == 1
+pub live is_solved = @notebook.is_solved()
 pub live mode: Mode = if @is_nose_spent { :accusing } else { @chosen_mode }
 pub live reaction = if @is_reacting and @report is none { @notebook.sniffs.last() } else { none }
 pub live is_sniffing = sniff.running

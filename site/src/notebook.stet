@@ -20,6 +20,11 @@ pub spec fn fits(explanation: Explanation, sniffs: [Sniff]) -> Bool {
   every sniff in sniffs { explanation.verdict_on(sniff.group) == sniff.verdict }
 }
 
+// This is what proof means.
+pub spec fn is_only_fit(explanation: Explanation, sniffs: [Sniff]) -> Bool {
+  every other: Explanation { fits(other, sniffs) == (other == explanation) }
+}
+
 pub fn Notebook.new() -> Notebook {
   claim result.sniffs.is_empty()
 
@@ -54,6 +59,13 @@ pub fn Notebook.record(edit self, sniff: Sniff) {
 
   @remaining = @remaining.filter(explanation => sniff.agrees_with(explanation))
   @sniffs.push(sniff)
+}
+
+pub fn Notebook.is_solved(self) -> Bool {
+  claim result == (any explanation: Explanation { is_only_fit(explanation, @sniffs) })
+
+  prove if @remaining.size == 1 { is_only_fit(@remaining[0], @sniffs) }
+  @remaining.size == 1
 }
 
 // How many explanations would remain after each verdict on a group.
@@ -112,6 +124,10 @@ pub fn Notebook.people_who_are(self, standing: Standing) -> List<Person> {
 
 // The positions of the sniffs that rule this explanation out.
 pub fn Notebook.objections_to(self, explanation: Explanation) -> List<Int> {
+  claim result.is_empty() == fits(explanation, @sniffs)
+  claim result == range_list(0, @sniffs.size)
+    .filter(at => explanation.verdict_on(@sniffs[at].group) != @sniffs[at].verdict)
+
   @positions_where(sniff => not sniff.agrees_with(explanation))
 }
 

@@ -1,7 +1,7 @@
 // One game: a hidden truth, up to a dozen sniffs, one accusation and a report.
 import json { Json }
 import random
-import ./notebook { Notebook, Sniff, fits }
+import ./notebook { Notebook, Sniff, fits, is_only_fit }
 import ./smell { Explanation, Group, Person, everyone }
 
 pub const sniff_limit = 12
@@ -103,10 +103,6 @@ pub fn Trial.report(self) -> Report? {
   }
 
   Report { outcome, truth: @truth, accusation, rival }
-}
-
-spec fn is_only_fit(explanation: Explanation, sniffs: [Sniff]) -> Bool {
-  every other: Explanation { fits(other, sniffs) == (other == explanation) }
 }
 
 // The harms that must never happen, whatever was sniffed.

@@ -1,6 +1,6 @@
 // The sentences that tell the player what the evidence shows.
 import ./cast { in_words, name_of }
-import ./notebook { Notebook }
+import ./notebook { Notebook, fits, is_only_fit }
 import ./smell { Explanation }
 import ./trial { Report }
 
@@ -11,6 +11,18 @@ pub fn describe(explanation: Explanation) -> Text {
 
 // How an accusation stands against the notebook, without any knowledge of the truth.
 pub fn assessment(notebook: Notebook, theory: Explanation) -> Text {
+  // Proof is promised exactly when there is proof, and a guess is given its true odds.
+  claim (result == "No other explanation fits. You have proof.")
+    == is_only_fit(theory, notebook.sniffs)
+  claim if fits(theory, notebook.sniffs) and not is_only_fit(theory, notebook.sniffs) {
+    result
+      == "That fits the notebook, but it's a 1 in {notebook.remaining.size.with_commas()} guess."
+  }
+
+  claim if not fits(theory, notebook.sniffs) {
+    result == "That can't be right: it doesn't fit {sniffs_at(notebook.objections_to(theory))}."
+  }
+
   objections = notebook.objections_to(theory)
   if not objections.is_empty() {
     return "That can't be right: it doesn't fit {sniffs_at(objections)}."
