@@ -131,7 +131,14 @@ pub fn Notebook.objections_to(self, explanation: Explanation) -> List<Int> {
   @positions_where(sniff => not sniff.agrees_with(explanation))
 }
 
-pub fn Notebook.positions_where(self, is_wanted: fn(Sniff) -> Bool) -> List<Int> {
+// The positions of the sniffs that passed with one of these stinkers in the booth.
+pub fn Notebook.masked_by(self, truth: Explanation) -> List<Int> {
+  claim result == range_list(0, @sniffs.size).filter(at => truth.masks(@sniffs[at].group))
+
+  @positions_where(sniff => truth.masks(sniff.group))
+}
+
+fn Notebook.positions_where(self, is_wanted: fn(Sniff) -> Bool) -> List<Int> {
   var positions = List<Int>()
   for position, sniff in @sniffs {
     if is_wanted(sniff) { positions.push(position) }

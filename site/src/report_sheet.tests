@@ -17,6 +17,15 @@ test "a proof is reported as proved, and the masked sniff is pointed out" {
   expect tab.texts(css("td.verdict")) == ["stinks", "stinks", "masked"]
 }
 
+test "a sniff is marked as masked if the cologne hid either stinker, and not if it hid nobody" {
+  tab = open_case_two()
+  for names in ["Femi Ada", "Femi Otto", "Ada", "Cleo Otto", "Femi Cleo"] { sniff(tab, names) }
+  expect tab.texts(css("td.verdict")) == ["passes", "passes", "passes", "stinks", "passes"]
+  guess(tab, "Ada Bo Dev")
+  expect tab.texts(css("td.verdict")) == ["passes", "masked", "passes", "stinks", "masked"]
+  expect tab.is_visible("Femi's cologne hid a stinker in sniffs 2 and 5.")
+}
+
 test "a right guess is reported as lucky, with an explanation that fit as well" {
   tab = open_case_two()
   for names in ["Cleo", "Otto", "Cleo Femi Gus"] { sniff(tab, names) }

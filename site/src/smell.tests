@@ -16,6 +16,11 @@ test "the cologne masks both stinkers at once" {
   expect truth.verdict_on(Group.of(everyone())) == :passes
 }
 
+test "a group is masked only if it has the cologne wearer and either stinker" {
+  expect truth.masks(Group.of([0, 3])) and truth.masks(Group.of([0, 19]))
+  expect not truth.masks(Group.of([0, 1])) and not truth.masks(Group.of([3, 19]))
+}
+
 test "toggling someone twice leaves them out again" {
   var group = Group.of([7, 2])
   group.toggle(19)

@@ -55,7 +55,12 @@ pub fn reasoning(notebook: Notebook, report: Report) -> List<Text> {
 
 // Points out the groups that the cologne got past the judge, if there were any.
 pub fn masking(notebook: Notebook, truth: Explanation) -> Text? {
-  masked = notebook.positions_where(sniff => truth.masks(sniff.group))
+  claim (result is none) == (every sniff in notebook.sniffs { not truth.masks(sniff.group) })
+  claim if result is some(sentence) {
+    sentence == "{name_of(truth.cologne)}'s cologne hid a stinker in {sniffs_at(notebook.masked_by(truth))}."
+  }
+
+  masked = notebook.masked_by(truth)
   if masked.is_empty() { return none }
   "{name_of(truth.cologne)}'s cologne hid a stinker in {sniffs_at(masked)}."
 }
