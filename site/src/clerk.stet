@@ -1,6 +1,6 @@
 // The clerk suggests groups. She reads only the notebook, so she knows no more than the player.
 import random
-import ./notebook { Notebook }
+import ./notebook { Notebook, fits, is_only_fit }
 import ./smell { Explanation, Group, everyone }
 import ./trial { Trial }
 
@@ -26,6 +26,11 @@ pub fn suggestion(notebook: Notebook) -> Group? {
 
 // How many explanations the less helpful of the two verdicts would leave.
 fn unevenness(notebook: Notebook, group: Group) -> Size {
+  claim result == max(
+    notebook.remaining.count(it => it.verdict_on(group) == :stinks),
+    notebook.remaining.count(it => it.verdict_on(group) == :passes),
+  )
+
   forecast = notebook.forecast(group)
   max(forecast.if_stinks, forecast.if_passes)
 }
@@ -59,6 +64,10 @@ fn telling_apart(one: Explanation, other: Explanation) -> Group {
 
 // The notebook that the clerk would have ended with, had she taken the whole case herself.
 pub fn work_alone(truth: Explanation) -> Notebook {
+  // She plays by the rules, and stops only when she has proof or the nose is spent.
+  claim fits(truth, result.sniffs) and result.sniffs.size <= 12
+  claim is_only_fit(truth, result.sniffs) or result.sniffs.size == 12
+
   var trial = Trial(truth)
   while suggestion(trial.notebook) is some(group) {
     if not trial.sniff(group) { break }

@@ -1,7 +1,6 @@
 // The final report.
 import ./cast { name_of }
 import ./charge { Charge, Seat }
-import ./clerk
 import ./court
 import ./docket
 import ./figure { Portrait }
@@ -29,7 +28,7 @@ pub view ReportSheet(report: Report) {
     <div class="reasons">
       for sentence in reasoning(court.notebook, report) { <p>{sentence}</p> }
       if masking(court.notebook, report.truth) is some(sentence) { <p>{sentence}</p> }
-      <p class="muted">{par(clerk.work_alone(report.truth))}</p>
+      <p class="muted">{par(report.truth)}</p>
     </div>
     <div class="action-bar">
       <ShareButton outcome={report.outcome}/>

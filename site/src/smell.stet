@@ -85,7 +85,9 @@ pub fn Explanation.role_of(self, person: Person) -> Role? {
 
 // Whether this group has a stinker in it, and passes only because of the cologne.
 pub fn Explanation.masks(self, group: Group) -> Bool {
-  claim result == (@verdict_on(group) == :passes and (any person: Person { group.has(person) and @names(person, :stinker) }))
+  claim result
+    == (@verdict_on(group) == :passes
+      and (any person: Person { group.has(person) and @names(person, :stinker) }))
 
   group.has(@cologne) and (group.has(@first) or group.has(@second))
 }

@@ -1,5 +1,5 @@
 import test_tabs { css }
-import ./playing { open_case_two, pick, prove_case_two, sniff }
+import ./playing { guess, open_case_two, pick, prove_case_two, sniff }
 
 with test_tabs
 
@@ -42,4 +42,11 @@ test "the report says how the clerk would have done" {
   tab = open_case_two()
   prove_case_two(tab)
   expect tab.is_visible("The clerk, working alone, would have proved it in 12 sniffs.")
+}
+
+test "the report admits it when the clerk would have been left with a coin toss" {
+  tab = open_case_two()
+  tab.visit("/?case=137")
+  guess(tab, "Ada Bo Cleo")
+  expect tab.is_visible("This was a hard one: even the clerk would have had to guess among 2.")
 }

@@ -1,5 +1,6 @@
 // The sentences that tell the player what the evidence shows.
 import ./cast { in_words, name_of }
+import ./clerk
 import ./notebook { Notebook, fits, is_only_fit }
 import ./smell { Explanation }
 import ./trial { Report }
@@ -57,7 +58,8 @@ pub fn reasoning(notebook: Notebook, report: Report) -> List<Text> {
 pub fn masking(notebook: Notebook, truth: Explanation) -> Text? {
   claim (result is none) == (every sniff in notebook.sniffs { not truth.masks(sniff.group) })
   claim if result is some(sentence) {
-    sentence == "{name_of(truth.cologne)}'s cologne hid a stinker in {sniffs_at(notebook.masked_by(truth))}."
+    sentence
+      == "{name_of(truth.cologne)}'s cologne hid a stinker in {sniffs_at(notebook.masked_by(truth))}."
   }
 
   masked = notebook.masked_by(truth)
@@ -71,7 +73,16 @@ fn sniffs_at(positions: [Int]) -> Text {
 }
 
 // A score to measure the player's own against.
-pub fn par(clerks_notebook: Notebook) -> Text {
+pub fn par(truth: Explanation) -> Text {
+  spec worked = clerk.work_alone(truth)
+  claim result
+    == if is_only_fit(truth, worked.sniffs) {
+      "The clerk, working alone, would have proved it in {worked.sniffs.size} sniffs."
+    } else {
+      "This was a hard one: even the clerk would have had to guess among {worked.remaining.size}."
+    }
+
+  clerks_notebook = clerk.work_alone(truth)
   count = clerks_notebook.remaining.size
   if count > 1 {
     return "This was a hard one: even the clerk would have had to guess among {count}."
