@@ -3,11 +3,19 @@ import widgets/toasts { ToastList }
 import widgets/tooltips { Tooltips }
 import ./court
 import ./desk { Desk }
+import ./docket
 import ./keys
 import ./masthead { Masthead }
+import ./notebook { Notebook }
 import ./notebook_page { NotebookPage }
 import ./report_sheet { ReportSheet }
 import ./stage { Stage }
+
+// No handler spends the only accusation unless the notebook proves those names, or the player has
+// been warned and has said yes.
+claim before docket.record_accusation(names) {
+  Notebook.proves(_, names) returned true or dialog.confirm returned true
+}
 
 view Page() {
   <div class="game light" on.keydown={keys.press(event)}>

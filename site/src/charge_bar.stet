@@ -48,7 +48,7 @@ action accuse() {
   skip if running
 
   theory = court.theory else return
-  if court.notebook.remaining != [theory] {
+  if not court.notebook.proves(theory) {
     detail = "{assessment(court.notebook, theory)} You get only one accusation."
     if not await dialog.confirm(
       "Accuse without proof?",

@@ -63,6 +63,18 @@ test "proof leads straight to the accusation, which needs no second thought" {
   expect tab.texts(css(".speech strong")) == ["Guilty, and proved!"]
 }
 
+test "names that contradict a solved notebook get a warning" {
+  tab = open_case_two()
+  for names in ["Cleo", "Otto", "Cleo Femi"] { sniff(tab, names) }
+  pick(tab, "Otto Cleo Gus")
+  tab.click("Accuse")
+  expect tab.is_visible("That can't be right: it doesn't fit sniff 3. You get only one accusation.")
+  tab.click("Not yet")
+  pick(tab, "Femi")
+  tab.click("Accuse")
+  expect tab.texts(css(".stamp")) == ["proved"]
+}
+
 test "after the twelfth sniff, all that's left is to accuse" {
   tab = open_case_two()
   for _ in 0..12 { sniff(tab, "Ada") }

@@ -29,3 +29,12 @@ test "keys do nothing during a sniff, behind a dialog or with Ctrl held" {
   wait(2s)
   expect tab.texts(css(".member")) == ["C"]
 }
+
+test "neither a second Enter nor Escape gets a guess past the warning" {
+  tab = open_case_two()
+  tab.click("Name the culprits")
+  type_keys(tab, "a b c enter")
+  expect tab.is_visible("Accuse without proof?")
+  type_keys(tab, each("enter", "escape"))
+  expect tab.count(css(".stamp")) == 0 and tab.is_enabled("Accuse")
+}

@@ -61,6 +61,12 @@ pub fn Notebook.record(edit self, sniff: Sniff) {
   @sniffs.push(sniff)
 }
 
+pub fn Notebook.proves(self, theory: Explanation) -> Bool {
+  claim result == is_only_fit(theory, @sniffs)
+
+  @remaining == [theory]
+}
+
 pub fn Notebook.is_solved(self) -> Bool {
   claim result == (any explanation: Explanation { is_only_fit(explanation, @sniffs) })
 
