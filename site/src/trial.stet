@@ -37,6 +37,9 @@ pub fn Trial.new(truth: Explanation) -> Trial {
   Trial { truth, notebook: Notebook(), accusation: none }
 }
 
+// Lets another module's claims speak of the truth, which its code can't read.
+pub spec fn Trial.is_about(self, truth: Explanation) -> Bool { @truth == truth }
+
 // The same number always has the same culprits, so that a case can be shared.
 pub fn culprits_of(number: CaseNumber) -> Explanation {
   var rng = random.new(number)
