@@ -9,13 +9,19 @@ import ./masthead { Masthead }
 import ./notebook { Notebook }
 import ./notebook_page { NotebookPage }
 import ./report_sheet { ReportSheet }
+import ./sound
 import ./stage { Stage }
 
 // No handler spends the only accusation unless the notebook proves those names, or the player has
 // been warned and has said yes.
-claim before docket.record_accusation(names) {
-  Notebook.proves(_, names) returned true or dialog.confirm returned true
+claim before docket.record(move) {
+  if move is :accuse(names) {
+    Notebook.proves(_, names) returned true or dialog.confirm returned true
+  }
 }
+
+// Nothing else is saved but the mute button's setting, so no handler can go around the archive.
+claim never uses Storage.set except [docket.record, sound.toggle]
 
 view Page() {
   <div class="game light" on.keydown={keys.press(event)}>

@@ -46,9 +46,13 @@ pub fn CaseFile.replay(self) -> Trial {
   trial
 }
 
-pub fn CaseFile.sniff(edit self, group: Group) {
+spec fn CaseFile.has_room_for(self, group: Group) -> Bool {
+  taken(@groups).size < 12 and @accusation is none and not group.is_empty()
+}
+
+fn CaseFile.sniff(edit self, group: Group) {
   claim identical(self, CaseFile { ..old self, groups: @groups })
-  claim if taken(old @groups).size < 12 and @accusation is none and not group.is_empty() {
+  claim if (old self).has_room_for(group) {
     @groups == old @groups + [group.members()]
   } else {
     @groups == old @groups
@@ -58,7 +62,7 @@ pub fn CaseFile.sniff(edit self, group: Group) {
   if trial.sniff(group) { @groups.push(group.members()) }
 }
 
-pub fn CaseFile.accuse(edit self, accusation: Explanation) {
+fn CaseFile.accuse(edit self, accusation: Explanation) {
   claim identical(self, CaseFile {
     ..old self,
     accusation: old @accusation else accusation,
@@ -84,7 +88,7 @@ pub fn CaseFile.can_take_hint(self) -> Bool {
   @advised.has(@groups.size) or @hints_left() > 0
 }
 
-pub fn CaseFile.take_hint(edit self) {
+fn CaseFile.take_hint(edit self) {
   spec is_charged = old @advised.size < 3 and not (old @advised).has(old @groups.size)
   claim identical(self, CaseFile { ..old self, advised: @advised })
   claim @advised == if is_charged { old @advised + [@groups.size] } else { old @advised }
@@ -92,20 +96,70 @@ pub fn CaseFile.take_hint(edit self) {
   if @can_take_hint() and not @advised.has(@groups.size) { @advised.push(@groups.size) }
 }
 
+// Everything that a player can do to a file.
+pub type Move = sniff(Group) | hint | accuse(Explanation)
+
+fn CaseFile.after(self, move: Move) -> CaseFile {
+  claim result.number == @number and carries_on(self, result)
+
+  // The move is written down, unless the rules refuse it.
+  claim match move {
+    :sniff(group) => if @has_room_for(group) { result.groups == @groups + [group.members()] }
+    :hint => if @can_take_hint() { result.advised.has(@groups.size) }
+    :accuse(accusation) => result.accusation == some(@accusation else accusation)
+  }
+
+  var file = copy self
+  match move {
+    :sniff(group) => file.sniff(group)
+    :hint => file.take_hint()
+    :accuse(accusation) => file.accuse(accusation)
+  }
+
+  file
+}
+
+// No sniff or hint is given back, and an accusation closes the case for good.
+spec fn carries_on(was: CaseFile, now: CaseFile) -> Bool {
+  now.groups.starts_with(was.groups)
+    and now.advised.starts_with(was.advised)
+    and (was.accusation is none or (now.accusation == was.accusation and now.groups == was.groups))
+}
+
 // The case that was played most recently comes last.
-pub data Archive { files: List<CaseFile> = [] }
+pub type Archive { pub readonly files: List<CaseFile> = [] }
+  // No method loses a case, or anything that was done in one.
+  claim every method {
+    every number: CaseNumber {
+      (@has(number) or not (old self).has(number))
+        and carries_on((old self).file(number), @file(number))
+    }
+  }
 
 pub Archive is Json
 
+pub fn Archive.new() -> Archive { Archive {} }
+
 pub fn Archive.has(self, number: CaseNumber) -> Bool { @files.any(file => file.number == number) }
 
+// A case that hasn't been played has a blank file.
 pub fn Archive.file(self, number: CaseNumber) -> CaseFile {
+  claim result.number == number
+  claim if @files.any(file => file.number == number) {
+    @files.has(result)
+  } else {
+    result == CaseFile { number }
+  }
+
   @files.first_where(file => file.number == number) else CaseFile { number }
 }
 
-pub fn Archive.update(edit self, number: CaseNumber, change: fn(edit CaseFile)) {
-  var file = @file(number)
-  change(edit file)
+pub fn Archive.update(edit self, number: CaseNumber, move: Move) {
+  claim @file(number) == (old self).file(number).after(move)
+  claim every other: CaseNumber { other == number or @file(other) == (old self).file(other) }
+  claim @files == (old @files).filter(file => file.number != number) + [@file(number)]
+
+  file = @file(number).after(move)
   @files.retain(other => other.number != number)
   @files.push(file)
 }

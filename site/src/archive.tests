@@ -21,3 +21,11 @@ test "a file replays, after being saved, as the game that was played" (
   expect loaded.replay() == played
   expect loaded.outcome == played.report()?.outcome
 }
+
+test "the archive keeps a thousand cases, with the one that was played last at the end" {
+  var archive = Archive()
+  for number in 1..=1000 { archive.update(number, :hint) }
+  archive.update(7, :sniff(Group.of([3])))
+  expect archive.files.size == 1000 and archive.files[0].number == 1
+  expect archive.files.last() == CaseFile { number: 7, groups: [[3]], advised: [0] }
+}

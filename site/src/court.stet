@@ -74,7 +74,7 @@ pub fn fill_booth(group: Group) {
 pub fn ask_clerk() {
   if not @can_ask_clerk { return }
   group = clerk.suggestion(@notebook) else return
-  docket.record_hint()
+  docket.record(:hint)
   fill_booth(group)
 }
 
@@ -84,7 +84,7 @@ pub action sniff() {
   if @booth.is_empty() { return }
   sound.play_sniff()
   await sleep(sniff_time)
-  docket.record_sniff(@booth)
+  docket.record(:sniff(@booth))
   @is_reacting = true
   if @reaction is some(latest) { sound.play_verdict(latest.verdict) }
   @booth = Group()
@@ -100,6 +100,6 @@ pub fn adopt(explanation: Explanation) {
 }
 
 pub fn accuse(accusation: Explanation) {
-  docket.record_accusation(accusation)
+  docket.record(:accuse(accusation))
   if @report is some(report) { sound.play_outcome(report.outcome) }
 }

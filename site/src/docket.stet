@@ -1,11 +1,10 @@
 // Which case is open, and its saved file. The address names the case, so that it can be shared.
 import router
 import storage
-import ./archive { Archive, CaseFile }
-import ./smell { Explanation, Group }
+import ./archive { Archive, Move }
 import ./trial { CaseNumber, last_case_number }
 
-live saved = storage.slot("deodorant-judge.cases", Archive {})
+live saved = storage.slot("deodorant-judge.cases", Archive())
 pub live archive = @saved.value
 
 // The case for an address that doesn't name one.
@@ -35,15 +34,8 @@ fn unplayed_number() -> CaseNumber {
 
 pub fn open_new_case() { router.push("?case={unplayed_number()}") }
 
-pub fn record_sniff(group: Group) { amend(@number, file => file.sniff(group)) }
-
-pub fn record_hint() { amend(@number, file => file.take_hint()) }
-
-pub fn record_accusation(accusation: Explanation) {
-  amend(@number, file => file.accuse(accusation))
-}
-
-// The change is made to the newest saved file, so that a move from another tab isn't lost.
-fn amend(case: CaseNumber, change: pure fn(edit CaseFile)) {
-  @saved.change(it => it.update(case, change))
+// The move is made in the newest saved file, so that one from another tab isn't lost.
+pub fn record(move: Move) {
+  case = @number
+  @saved.change(it => it.update(case, move))
 }

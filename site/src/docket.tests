@@ -94,6 +94,21 @@ test "a second tab can't overturn an accusation" {
   expect one.texts(css(".stamp")) == ["wrong"] and other.texts(css(".stamp")) == ["wrong"]
 }
 
+test "a move keeps every other case that's saved, even one from another tab" {
+  (one, other) = (open_case_two(), open_case_two())
+  numbers = List.filled_by(40, at => 101 + at)
+  files = numbers.map(number => `{"number":` + "{number}" + `,"groups":[[0]]}`)
+  one.store(:local, "deodorant-judge.cases", `{"files":[` + files.join(",") + "]}")
+  other.visit("/?case=3")
+  for tab in [one, other] { pick(tab, "Ada") }
+  for tab in [one, other] { tab.click("Sniff") }
+  wait(3s)
+  one.reload()
+  one.click("Case files")
+  expect one.texts(css(".files a")).sorted()
+    == (numbers + [2, 3]).map(number => "Case {number}").sorted()
+}
+
 test "the game can be played when nothing can be saved" {
   tab = open_case_two()
   tab.set_storage_full(true)
@@ -101,10 +116,12 @@ test "the game can be played when nothing can be saved" {
   expect tab.texts(css(".stamp")) == ["proved"]
 }
 
-test "a save that's damaged is passed over" {
+test "a save that's damaged is passed over, and its text is kept" {
   tab = open_case_two()
-  tab.store(:local, "deodorant-judge.cases", `{"files":[{"number":2,"groups":[[20]]}]}`)
+  damaged = `{"files":[{"number":2,"groups":[[20]]}]}`
+  tab.store(:local, "deodorant-judge.cases", damaged)
   tab.reload()
   sniff(tab, "Cleo")
   expect tab.texts(css("td.left")) == ["342"]
+  expect tab.stored(:local, "deodorant-judge.cases.unread") == damaged
 }

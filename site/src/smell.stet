@@ -45,6 +45,9 @@ pub fn Group.members(self) -> List<Person> {
   everyone().filter(person => @has(person))
 }
 
+// A group is saved as a list of its members.
+pub proof fn group_reads_back(group: Group) { claim Group.of(group.members()) == group }
+
 pub fn Group.toggle(edit self, person: Person) { @is_in[person] = not @is_in[person] }
 
 pub fn everyone() -> List<Person> {
