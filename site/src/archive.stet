@@ -1,9 +1,9 @@
 // What's saved between visits. A file holds the player's moves and no verdicts. Those are worked
 // out afresh, so nothing that's saved can make the notebook or the report lie.
 import json { Json }
-import ./notebook { Sniff }
+import ./notebook { Sniff, fits, is_proved_by }
 import ./smell { Explanation, Group, Person }
-import ./trial { CaseNumber, Outcome, Trial, culprits_of }
+import ./trial { CaseNumber, Outcome, Trial, culprits_of, sniff_limit }
 
 const hint_limit = 3
 
@@ -13,11 +13,9 @@ pub data CaseFile {
   // The positions of the sniffs that the clerk has advised on.
   advised: List<Int> = [],
   accusation: Explanation? = none,
-  // This is kept for the list of cases, which would be slow if it had to replay them all.
-  outcome: Outcome? = none,
 }
 
-pub CaseFile is Json
+pub CaseFile is Json { removed = ["outcome"] }
 
 // The groups that the judge takes. The page saves no others, but a file can be written by hand.
 spec fn taken(groups: [List<Person>]) -> [List<Person>] {
@@ -63,16 +61,39 @@ fn CaseFile.sniff(edit self, group: Group) {
 }
 
 fn CaseFile.accuse(edit self, accusation: Explanation) {
-  claim identical(self, CaseFile {
-    ..old self,
-    accusation: old @accusation else accusation,
-    outcome: @outcome,
-  })
+  claim identical(self, CaseFile { ..old self, accusation: old @accusation else accusation })
 
-  var trial = @replay()
-  trial.accuse(accusation)
-  @accusation = trial.accusation
-  @outcome = trial.report()?.outcome
+  if @accusation is none { @accusation = accusation }
+}
+
+// How a case went, in brief. Its outcome is none while it's open.
+pub data Summary { key number: CaseNumber, outcome: Outcome?, sniffs: Size, hints: Size }
+
+// This doesn't replay the case, since the list of cases would be slow if it replayed them all.
+pub fn CaseFile.summary(self) -> Summary {
+  claim if @replay() returns trial {
+    result.outcome == trial.report()?.outcome and result.sniffs == trial.notebook.sniffs.size
+  }
+
+  claim result.number == @number and result.hints == @advised.size
+
+  truth = culprits_of(@number)
+  var sniffs = List<Sniff>()
+  for at, people in @groups {
+    invariant are_sniffs_of(sniffs, taken(@groups[..at])) and fits(truth, sniffs)
+
+    if people.is_empty() or sniffs.size == sniff_limit { continue }
+    group = Group.of(people)
+    sniffs.push(Sniff { group, verdict: truth.verdict_on(group) })
+  }
+
+  outcome: Outcome? = match @accusation {
+    none => none
+    some(names) if names != truth => some(:wrong)
+    some(_) => some(if is_proved_by(truth, sniffs) { :proved } else { :lucky })
+  }
+
+  Summary { number: @number, outcome, sniffs: sniffs.size, hints: @advised.size }
 }
 
 pub fn CaseFile.hints_left(self) -> Int {
@@ -162,6 +183,35 @@ pub fn Archive.update(edit self, number: CaseNumber, move: Move) {
   file = @file(number).after(move)
   @files.retain(other => other.number != number)
   @files.push(file)
+}
+
+// The player's record, with the latest case first.
+pub fn Archive.summaries(self) -> List<Summary> {
+  // Every case on file is listed once, as it would be if it were opened.
+  claim every number: CaseNumber { result.any(row => row.number == number) == @has(number) }
+  claim result.all_distinct(row => row.number)
+  claim every row in result { row == @file(row.number).summary() }
+
+  var rows = List<Summary>(), listed = Set<CaseNumber>()
+  for at, file in @files {
+    invariant every number: CaseNumber {
+      listed.has(number) == @files[..at].any(it => it.number == number)
+    }
+
+    invariant every number: CaseNumber {
+      listed.has(number) == rows.any(row => row.number == number)
+    }
+
+    invariant rows.all_distinct(row => row.number)
+    invariant every row in rows { row == @file(row.number).summary() }
+
+    if not listed.has(file.number) {
+      listed.add(file.number)
+      rows.push(file.summary())
+    }
+  }
+
+  rows.reversed()
 }
 
 pub fn Archive.case_to_resume(self) -> CaseNumber? {

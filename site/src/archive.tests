@@ -19,7 +19,7 @@ test "a file replays, after being saved, as the game that was played" (
 
   loaded = json.decode<CaseFile>(json.encode(file))
   expect loaded.replay() == played
-  expect loaded.outcome == played.report()?.outcome
+  expect loaded.summary().outcome == played.report()?.outcome
 }
 
 test "the archive keeps a thousand cases, with the one that was played last at the end" {

@@ -1,11 +1,11 @@
 // The player's record, and a way back to any case.
 import widgets/dialog
-import ./archive { CaseFile }
+import ./archive { Summary }
 import ./docket
 import ./trial { Outcome }
 
 pub view CaseFiles(on.close) {
-  live files = docket.archive.files.reversed()
+  live files = docket.archive.summaries()
 
   <dialog.Dialog aria-label="Case files" on.close={on.close()}>
     <h2>"Case files"</h2>
@@ -21,7 +21,7 @@ pub view CaseFiles(on.close) {
       <p>"Nothing is on file yet. A case is filed at its first sniff."</p>
     }
     <ul class="files">
-      for position, file in @files key position {
+      for file in @files {
         <li>
           <a href="?case={file.number}" on.click={on.close()}>"Case {file.number}"</a>
           <span class="muted">{effort(file)}</span>
@@ -44,6 +44,6 @@ pub view CaseFiles(on.close) {
   </dialog.Dialog>
 }
 
-pub fn effort(file: CaseFile) -> Text {
-  "{file.groups.size.with_noun("sniff", "sniffs")}, {file.advised.size.with_noun("hint", "hints")}"
+pub fn effort(file: Summary) -> Text {
+  "{file.sniffs.with_noun("sniff", "sniffs")}, {file.hints.with_noun("hint", "hints")}"
 }

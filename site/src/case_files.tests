@@ -33,3 +33,32 @@ test "the files count each outcome, and lead back to a case that was left open" 
   tab.click("Case 4")
   expect tab.is_visible("11 sniffs left") and tab.count(css("dialog")) == 0
 }
+
+test "the list says what each case's report says, whatever the save says" {
+  set_time_limit(120s)
+  names = `"accusation":{"first":2,"second":14,"cologne":5}`
+  proof = `"groups":[[2],[14],[2,5]]`
+  (files, outcome, effort) = each(
+    (`{"number":2,"groups":[[2]],"outcome":"proved",` + names + "}", "lucky", "1 sniff"),
+    (`{"number":2,"outcome":"wrong",` + proof + "," + names + "}", "proved", "3 sniffs"),
+    (`{"number":2,"outcome":"proved",` + proof + "}", "open", "3 sniffs"),
+    // The judge takes neither an empty group nor a thirteenth, which here would have been proof.
+    (
+      `{"number":2,"groups":[[],[2],` + "[14],".repeat(11) + "[2,5]]," + names + "}",
+      "lucky",
+      "12 sniffs",
+    ),
+    // Of two files for one case, the first is the one that opens.
+    (`{"number":2,` + names + `},{"number":2,` + proof + "," + names + "}", "lucky", "0 sniffs"),
+  )
+
+  tab = open_case_two()
+  tab.store(:local, "deodorant-judge.cases", `{"files":[` + files + "]}")
+  tab.reload()
+  expect (tab.texts(css(".stamp")).first() else "open") == outcome
+  tab.click("Case files")
+  expect tab.texts(css(".files b")) == [outcome]
+  expect tab.texts(css(".files .muted")) == ["{effort}, 0 hints"]
+  expect tab.texts(css(".tally dd"))
+    == Outcome.all.map(it => "{if it.name == outcome { 1 } else { 0 }}")
+}

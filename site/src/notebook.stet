@@ -25,6 +25,31 @@ pub spec fn is_only_fit(explanation: Explanation, sniffs: [Sniff]) -> Bool {
   every other: Explanation { fits(other, sniffs) == (other == explanation) }
 }
 
+// Decides the same without the cost of a notebook, for when there are many cases to judge at once.
+pub fn is_proved_by(explanation: Explanation, sniffs: [Sniff]) -> Bool {
+  claim result == is_only_fit(explanation, sniffs)
+
+  for cologne in 0..volunteer_count {
+    // Nobody who stood in a stink wears the cologne, which spares most of the search.
+    if sniffs.any(sniff => sniff.verdict == :stinks and sniff.group.has(cologne)) { continue }
+    for first in 0..volunteer_count {
+      for second in first + 1..volunteer_count {
+        invariant every e: Explanation {
+          if (e.cologne, e.first, e.second) < (cologne, first, second) {
+            e == explanation or not fits(e, sniffs)
+          }
+        }
+
+        if cologne == first or cologne == second { continue }
+        rival = Explanation { first, second, cologne }
+        if rival != explanation and sniffs.all(sniff => sniff.agrees_with(rival)) { return false }
+      }
+    }
+  }
+
+  sniffs.all(sniff => sniff.agrees_with(explanation))
+}
+
 pub fn Notebook.new() -> Notebook {
   claim result.sniffs.is_empty()
 

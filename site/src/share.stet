@@ -21,7 +21,7 @@ table emoji(verdict: Verdict) -> Str {
 
 fn copy_result(outcome: Outcome) {
   lines = [
-    "The Deodorant Judge, case {docket.number}: {outcome.name} ({effort(docket.file)})",
+    "The Deodorant Judge, case {docket.number}: {outcome.name} ({effort(docket.file.summary())})",
     court.notebook.sniffs.map(sniff => emoji(sniff.verdict)).join(""),
     window.location.href,
   ]
