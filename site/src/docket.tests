@@ -22,6 +22,20 @@ test "a closed case stays closed, and the front door then leads to a new one" {
   expect tab.is_visible("12 sniffs left") and tab.address() != "/?case=2"
 }
 
+test "a link has the same culprits in the page as in the rules' tests, up to the last number" {
+  (case, truth) = each(
+    (1, "Kofi and Otto stink, and Milo wears the cologne."),
+    (4001, "Cleo and Ivan stink, and Sven wears the cologne."),
+    (65537, "Kofi and Pia stink, and Lola wears the cologne."),
+    (99999, "Pia and Tariq stink, and Bo wears the cologne."),
+  )
+
+  tab = open_case_two()
+  tab.visit("/?case={case}")
+  guess(tab, "Ada Bo Cleo")
+  expect tab.texts(css(".case-number")) == ["Case {case}"] and tab.is_visible(truth)
+}
+
 test "an address with a bad number opens a real case" {
   tab = open_tab("/?case={each("0", "100000", "-4", "soap", "")}")
   (_, linked) = tab.address().cut('=')

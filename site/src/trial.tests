@@ -55,3 +55,15 @@ test "everyone gets each role about equally often" {
 // Saved games and shared links hold only the number, so these must never change.
 expect culprits_of(1) == Explanation { first: 10, second: 14, cologne: 12 }
 expect culprits_of(2) == Explanation { first: 2, second: 14, cologne: 5 }
+
+// If this fails, put `culprits_of` back as it was. A new checksum would rewrite people's old cases.
+test "every case number has the culprits that it has always had" {
+  set_time_limit(120s)
+  var checksum = 0
+  for number in 1..=99_999 {
+    it = culprits_of(number)
+    checksum = (checksum * 8191 + it.first * 400 + it.second * 20 + it.cologne) % 1_000_000_007
+  }
+
+  expect checksum == 487_667_796
+}
