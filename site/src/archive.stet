@@ -3,7 +3,7 @@
 import json { Json }
 import ./notebook { Sniff, fits, is_proved_by }
 import ./smell { Explanation, Group, Person }
-import ./trial { CaseNumber, Outcome, Trial, culprits_of, sniff_limit }
+import ./trial { CaseNumber, Outcome, Trial, culprits_of, last_case_number, sniff_limit }
 
 const hint_limit = 3
 
@@ -217,4 +217,20 @@ pub fn Archive.summaries(self) -> List<Summary> {
 pub fn Archive.case_to_resume(self) -> CaseNumber? {
   latest = try @files.last()
   if latest.accusation is none { latest.number } else { none }
+}
+
+// The first case from `start` on that hasn't been played, going around to case 1 if need be.
+pub fn Archive.unplayed_from(self, start: CaseNumber) -> CaseNumber {
+  claim not @has(result) or (every number: CaseNumber { @has(number) })
+  claim @has(start) or result == start
+
+  for number in start..=last_case_number {
+    if not @has(number) { return number }
+  }
+
+  for number in 1..start {
+    if not @has(number) { return number }
+  }
+
+  start
 }

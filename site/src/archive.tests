@@ -29,3 +29,18 @@ test "the archive keeps a thousand cases, with the one that was played last at t
   expect archive.files.size == 1000 and archive.files[0].number == 1
   expect archive.files.last() == CaseFile { number: 7, groups: [[3]], advised: [0] }
 }
+
+test "a new case is never one that's on file, even at the end of the numbers" {
+  var archive = Archive()
+  for number in [99_998, 99_999, 1] { archive.update(number, :hint) }
+  expect archive.unplayed_from(99_998) == 2
+}
+
+test "only the latest case is resumed, and only while it's open" {
+  var archive = Archive()
+  expect archive.case_to_resume() is none
+  for number in [5, 9, 7] { archive.update(number, :hint) }
+  expect archive.case_to_resume() == some(7)
+  archive.update(9, :accuse(culprits_of(9)))
+  expect archive.case_to_resume() is none
+}

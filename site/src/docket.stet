@@ -22,15 +22,7 @@ task keep_case_in_address {
 
 fn parse_number(text: Str) -> CaseNumber? { CaseNumber.of(try text.to_int()) }
 
-fn unplayed_number() -> CaseNumber {
-  start = Random.below(last_case_number)
-  for step in 0..last_case_number {
-    candidate = 1 + (start + step) % last_case_number
-    if not @archive.has(candidate) { return candidate }
-  }
-
-  1 + start
-}
+fn unplayed_number() -> CaseNumber { @archive.unplayed_from(1 + Random.below(last_case_number)) }
 
 pub fn open_new_case() { router.push("?case={unplayed_number()}") }
 
