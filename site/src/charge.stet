@@ -41,5 +41,12 @@ pub fn Charge.toggle(edit self, person: Person) {
 
 // This is none until all three seats are taken.
 pub fn Charge.explanation(self) -> Explanation? {
+  // The accusation names each person in the role of their seat.
+  claim if result is some(named) {
+    every seat: Seat {
+      @person_in(seat) is some(person) and named.names(person, seat.role)
+    }
+  }
+
   Explanation.naming(try @person_in(:first), try @person_in(:second), try @person_in(:wearer))
 }

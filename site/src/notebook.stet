@@ -121,6 +121,8 @@ pub fn Notebook.odds(self, person: Person, role: Role) -> Int {
     if fits(explanation, @sniffs) { not explanation.names(person, role) }
   })
 
+  claim result == percent(@remaining.count(it => it.names(person, role)), @remaining.size)
+
   percent(@count_naming(person, role), @remaining.size)
 }
 
@@ -136,6 +138,14 @@ pub fn Notebook.standing(self, person: Person) -> Standing {
   claim if result is :exposed(role) {
     every explanation: Explanation {
       if fits(explanation, @sniffs) { explanation.names(person, role) }
+    }
+  }
+
+  // They're still suspected only if, for each role, some explanation that fits doesn't give it to
+  // them.
+  claim if result == :suspected {
+    every role: Role {
+      any explanation in @remaining { not explanation.names(person, role) }
     }
   }
 

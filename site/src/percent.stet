@@ -7,6 +7,10 @@ pub fn percent(part: Size, whole: Size) -> Int {
   claim (result == 100) == (part == whole and part > 0)
   claim 0 <= result <= 100
 
+  // It's within half a percent, unless that would round it to 0 or 100.
+  claim result == 1 or result * whole - part * 100 <= whole / 2
+  claim result == 99 or part * 100 - result * whole <= whole / 2
+
   if part == 0 { return 0 }
   if part == whole { return 100 }
   ((Int(part) * 100 + whole / 2) / whole).clamp(1, 99)

@@ -48,7 +48,11 @@ pub fn Group.members(self) -> List<Person> {
 // A group is saved as a list of its members.
 pub proof fn group_reads_back(group: Group) { claim Group.of(group.members()) == group }
 
-pub fn Group.toggle(edit self, person: Person) { @is_in[person] = not @is_in[person] }
+pub fn Group.toggle(edit self, person: Person) {
+  claim every other: Person { (@has(other) != (old self).has(other)) == (other == person) }
+
+  @is_in[person] = not @is_in[person]
+}
 
 pub fn everyone() -> List<Person> {
   claim every person: Person { result.has(person) }
