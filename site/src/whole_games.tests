@@ -1,0 +1,131 @@
+// Plays whole games by clicking, and reads the page back against a plain model. The model is
+// written from SPEC.md, and shares no code with the game.
+import random
+import test_tabs { BrowserTab, css }
+import ./playing { name_culprits, open_case_two, pick, sniff }
+
+with test_tabs
+
+const people: List<Text> = "Ada Bo Cleo Dev Edie Femi Gus Hana Ivan Juno Kofi Lola Milo Nia Otto Pia Quinn Rosa Sven Tariq".words()
+  .list()
+  .map(name => copy name)
+
+data Trio { stinkers: List<Text>, wearer: Text }
+
+fn every_trio() -> List<Trio> {
+  var trios = List<Trio>()
+  for at, one in people {
+    for other in people[at + 1..] {
+      for wearer in people {
+        if wearer != one and wearer != other { trios.push(Trio { stinkers: [one, other], wearer }) }
+      }
+    }
+  }
+
+  trios
+}
+
+fn Trio.is_smelled_in(self, group: [Text]) -> Bool {
+  @stinkers.any(name => group.has(name)) and not group.has(@wearer)
+}
+
+// The most even of a few random groups, so that a game gets somewhere.
+fn useful_group(left: [Trio], edit rng: random.Rng) -> List<Text> {
+  var groups = List<List<Text>>()
+  for size in 3..=9 {
+    for _ in 0..4 { groups.push(rng.sample(people, size)) }
+  }
+
+  groups.min_by(group => (2 * left.count(it => it.is_smelled_in(group)) - left.size).abs())
+    else panic("there are groups")
+}
+
+fn shown_odds(part: Int, whole: Int) -> Text {
+  if part == 0 { return "no" }
+  if part == whole { return "100%" }
+  "{(100.0 * F64(part) / F64(whole)).round().to_int_clamped(1, 99)}%"
+}
+
+fn expect_notebook(tab: BrowserTab, left: [Trio]) {
+  var cleared = List<Text>(), findings = List<Text>(), odds = List<Text>()
+  for name in people {
+    stinks = left.count(it => it.stinkers.has(name))
+    wears = left.count(it => it.wearer == name)
+    if stinks + wears == 0 {
+      cleared.push(name)
+      findings.push("Cleared")
+    } else if stinks == left.size or wears == left.size {
+      findings.push(if stinks > 0 { "Stinker" } else { "Cologne" })
+    } else {
+      odds.push("Stinker {shown_odds(stinks, left.size)}")
+      odds.push("Cologne {shown_odds(wears, left.size)}")
+    }
+  }
+
+  expect tab.texts(css(".volunteer.cleared .name")) == cleared
+  expect tab.texts(css("th.cleared")) == cleared.map(name => "{name.first_bytes(1)}")
+  expect tab.texts(css(".volunteer .finding")) == findings
+  expect tab.texts(css(".volunteer .odds")) == odds
+  expect tab.texts(css(".remaining strong")) == [left.size.with_commas()]
+  expect tab.texts(css("td.left")).last() == left.size.with_commas()
+  expect tab.texts(css(".shortlist .tag"))
+    == if left.size <= 6 { left.flat_map(it => it.stinkers + [it.wearer]) } else { [] }
+  expect tab.has_text(css(".speech"), "that settles it") == (left.size == 1)
+}
+
+// Returns the explanations that are left, and the verdicts as the report should show them.
+fn play(tab: BrowserTab, truth: Trio, seed: Int, until_left: Int) -> (List<Trio>, List<Text>) {
+  var rng = random.new(seed), left = every_trio(), verdicts = List<Text>()
+  while left.size > until_left and verdicts.size < 12 {
+    group = useful_group(left, edit rng)
+    does_stink = truth.is_smelled_in(group)
+    sniff(tab, group.join(" "))
+    left.retain(it => it.is_smelled_in(group) == does_stink)
+    is_masked = not does_stink and truth.stinkers.any(name => group.has(name))
+    verdicts.push(if does_stink { "stinks" } else if is_masked { "masked" } else { "passes" })
+    expect tab.texts(css(".speech strong"))
+      == [if does_stink { "It stinks!" } else { "It passes." }]
+    expect tab.texts(css("td.verdict")).last() == if does_stink { "stinks" } else { "passes" }
+    expect_notebook(tab, left)
+  }
+
+  (left, verdicts)
+}
+
+type Accused = culprits | rival | ruled_out
+
+test "the page agrees with a plain model, from the first sniff to the report" {
+  set_time_limit(120s)
+  (seed, until_left, accused, outcome, headline) = each(
+    (1, 1, Accused.culprits, "proved", "Guilty, and proved!"),
+    (2, 1, Accused.ruled_out, "wrong", "Mistrial!"),
+    (3, 3, Accused.culprits, "lucky", "Guilty, as it happens."),
+    (4, 6, Accused.rival, "wrong", "Mistrial!"),
+    (5, 200, Accused.culprits, "lucky", "Guilty, as it happens."),
+  )
+
+  tab = open_case_two()
+  truth = Trio { stinkers: ["Cleo", "Otto"], wearer: "Femi" }
+  (left, verdicts) = play(tab, truth, seed, until_left)
+  found = match accused {
+    :culprits => some(truth)
+    :rival => left.first_where(it => it != truth)
+    :ruled_out => every_trio().first_where(it => not left.has(it))
+  }
+
+  names = found else panic("the game leaves such a trio")
+  name_culprits(tab, "{names.stinkers.join(" ")} {names.wearer}")
+  expect tab.has_text(css(".assessment"), "You have proof.") == (left == [names])
+  tab.click("Accuse")
+  expect tab.is_visible("Accuse anyway") == (left != [names])
+  if left != [names] { tab.click("Accuse anyway") }
+  expect tab.texts(css(".stamp")) == [outcome] and tab.texts(css(".speech strong")) == [headline]
+  expect tab.texts(css("td.verdict")) == verdicts
+  expect tab.has_text(css(".reasons"), "You proved it") == (outcome == "proved")
+  expect tab.has_text(css(".reasons"), "For all you knew") == (outcome == "lucky")
+  expect tab.has_text(css(".reasons"), "hid a stinker") == verdicts.has("masked")
+  tab.click("Challenge a friend")
+  expect (tab.copied() else "").starts_with(
+    "The Deodorant Judge, case 2: {outcome} ({verdicts.size} sniffs, 0 hints)"
+  )
+}
