@@ -30,6 +30,7 @@ test "a theory is checked against each sniff" {
   for names in ["Cleo", "Ada", "Cleo Femi"] { sniff(tab, names) }
   name_culprits(tab, "Cleo Ada Bo")
   expect assessed(tab) == "That can't be right: it doesn't fit sniffs 2 and 3."
+  expect tab.texts(css(".objection th")) == ["2", "3"]
   pick(tab, "Femi")
   expect assessed(tab) == "That can't be right: it doesn't fit sniff 2."
 }
@@ -84,6 +85,16 @@ test "after the twelfth sniff, all that's left is to accuse" {
   expect tab.is_disabled("Test a group") and tab.is_disabled("Reuse group 1")
   pick(tab, "Bo")
   expect tab.is_visible("First stinker: Bo") and tab.count(css(".clothes-peg")) == 1
+}
+
+test "proof that comes with the twelfth sniff isn't called a guess" {
+  tab = open_case_two()
+  for _ in 0..10 { sniff(tab, "Cleo") }
+  for names in ["Otto", "Cleo Femi"] { sniff(tab, names) }
+  expect tab.has_text(css(".speech"), "One explanation is left.")
+  pick(tab, "Cleo Otto Femi")
+  tab.click("Accuse")
+  expect tab.is_visible("You proved it in 12 sniffs. No other explanation fits them.")
 }
 
 test "the accusation can't be opened in the middle of a sniff" {

@@ -108,9 +108,10 @@ test "a second tab can't overturn an accusation" {
   expect one.texts(css(".stamp")) == ["wrong"] and other.texts(css(".stamp")) == ["wrong"]
 }
 
-test "a move keeps every other case that's saved, even one from another tab" {
+test "a move keeps a thousand other cases, and one from another tab" {
+  set_time_limit(120s)
   (one, other) = (open_case_two(), open_case_two())
-  numbers = List.filled_by(40, at => 101 + at)
+  numbers = List.filled_by(1000, at => 101 + at)
   files = numbers.map(number => `{"number":` + "{number}" + `,"groups":[[0]]}`)
   one.store(:local, "deodorant-judge.cases", `{"files":[` + files.join(",") + "]}")
   other.visit("/?case=3")

@@ -37,6 +37,7 @@ test "people are cleared and exposed on their cards and in the notebook alike" {
   expect tab.texts(css(".findings dd")) == ["Ada and Bo", "Cleo", "Femi"]
   expect tab.texts(css(".volunteer.cleared .name")) == ["Ada", "Bo"]
   expect tab.texts(css("th.cleared")) == ["A", "B"]
+  expect tab.texts(css("td.cleared .member")) == ["A", "B", "A", "B"]
   expect tab.texts(css(".volunteer .finding")) == ["Cleared", "Cleared", "Stinker", "Cologne"]
 }
 
@@ -60,4 +61,8 @@ test "the last few explanations are listed, and one can be taken up as a theory"
 
   // Gus is the seventh volunteer, and the first column holds the row's number.
   expect tab.attribute(css("col:nth-child(8)"), "class") == "cologne"
+  expect tab.count(css("col.stinker")) == 2
+  for column in [4, 16] {
+    expect tab.attribute(css("col:nth-child({column})"), "class") == "stinker"
+  }
 }

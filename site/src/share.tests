@@ -1,5 +1,5 @@
 import test_tabs
-import ./playing { open_case_two, prove_case_two }
+import ./playing { guess, open_case_two, prove_case_two }
 
 test "the copied result has the outcome, the verdicts and a link, and no names" with test_tabs {
   tab = open_case_two()
@@ -9,4 +9,12 @@ test "the copied result has the outcome, the verdicts and a link, and no names" 
   expect headline == "The Deodorant Judge, case 2: proved (3 sniffs, 0 hints)"
   expect verdicts == "🤢🤢🌼"
   expect link.starts_with("http") and link.ends_with("/?case=2")
+}
+
+test "the copied result owns up to a hint" with test_tabs {
+  tab = open_case_two()
+  tab.click("Ask the clerk (3)")
+  guess(tab, "Cleo Otto Femi")
+  tab.click("Challenge a friend")
+  expect (tab.copied() else "").starts_with("The Deodorant Judge, case 2: lucky (0 sniffs, 1 hint)")
 }

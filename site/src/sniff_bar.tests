@@ -24,6 +24,17 @@ test "a group whose verdict is already known gets a warning" {
   expect tab.is_visible("This group is sure to pass. You'd learn nothing.")
 }
 
+test "a group that would settle the case isn't called a waste, and then there's no hint to buy" {
+  tab = open_case_two()
+  for names in ["Cleo", "Otto", "Cleo Femi Gus"] { sniff(tab, names) }
+  pick(tab, "Cleo Femi")
+  expect tab.texts(css(".branches span")) == ["1 left if it stinks", "1 if it passes"]
+  expect tab.is_enabled("Ask the clerk (3)")
+  sniff(tab, "")
+  tab.click("Test a group")
+  expect tab.is_disabled("Ask the clerk (3)")
+}
+
 test "the clerk advises on three sniffs, and repeats herself for free" {
   tab = open_case_two()
   for left in [3, 2, 1] {

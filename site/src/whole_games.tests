@@ -121,7 +121,13 @@ test "the page agrees with a plain model, from the first sniff to the report" {
   if left != [names] { tab.click("Accuse anyway") }
   expect tab.texts(css(".stamp")) == [outcome] and tab.texts(css(".speech strong")) == [headline]
   expect tab.texts(css("td.verdict")) == verdicts
-  expect tab.has_text(css(".reasons"), "You proved it") == (outcome == "proved")
+  expect tab.texts(css(".reasons p"))[1].starts_with(match accused {
+    :culprits if left.size == 1 => "You proved it in {verdicts.size} sniffs."
+    :culprits => "You were right, but by luck: {left.size} explanations still fit"
+    :rival => "Your accusation fit the notebook, but it was a 1 in {left.size} guess."
+    :ruled_out => "Your accusation had already been ruled out"
+  })
+
   expect tab.has_text(css(".reasons"), "For all you knew") == (outcome == "lucky")
   expect tab.has_text(css(".reasons"), "hid a stinker") == verdicts.has("masked")
   tab.click("Challenge a friend")
