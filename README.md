@@ -17,29 +17,46 @@ The report says **proved**, **lucky** or **wrong**. Cases are saved in the brows
 
 ## The rules that it keeps
 
-These are proved, for every case and any groups:
+These are proved, for every case and any groups.
 
-- A group stinks exactly when it has a stinker and lacks the cologne wearer.
+**The evidence**
+
+- A group stinks exactly when it has a stinker and lacks the cologne wearer. It counts as masked exactly when it passes with a stinker in it.
 - Each verdict is the true one, and a case never has more than twelve. A sniff is refused only if the nose is spent, the booth is empty or the case is closed.
 - The notebook holds exactly the explanations that fit every sniff, each of them once.
-- It clears a person exactly when none of those names them, either as a stinker or as the wearer. So a culprit is never cleared, and nobody is marked as something that they aren't.
-- The report says *proved* when the accusation is right and nothing else fits, *lucky* when it's right and something else fits, and *wrong* otherwise. The other explanation that a lucky report gives does fit. Only the first accusation counts.
-- A person's odds of a role are zero exactly when no explanation gives it to them, so rounding never rules anyone out.
+- It clears a person exactly when none of those names them, either as a stinker or as the wearer, and exposes them exactly when all give them the same role. So a culprit is never cleared, and nobody is marked as something that they aren't.
+- A person's odds of a role are the share of those explanations that give it to them, to the nearest percent, except that rounding never makes it 0 or 100.
 - The forecast counts the remaining explanations under each verdict.
 - The clerk has a group to suggest whenever two or more explanations are left, and either verdict on it rules some out.
 
-These are only tested:
+**The accusation and the report**
 
-- That the page shows what those rules give: the grid, the odds, the report's sentences and the player's record. The rounding of the odds, and which sniffs are marked as masked or as contradicting a theory, are tested too.
-- That the judge's acting gives away nothing but the verdict.
-- Saving and replaying a case, the limit on hints, reloads, Back, two tabs at once, and storage that's full or damaged.
-- That case numbers give each volunteer each role about equally often.
+- The sentence under a theory says "You have proof" exactly when that theory fits and nothing else does. Otherwise it gives the odds of the guess, or cites the sniffs that the theory doesn't fit.
+- No control makes an accusation unless the notebook has been found to prove those names, or the player has said yes in a dialog. What the dialog says, and that it's about the case that's open, are only tested.
+- The outcome is *proved* when the accusation is right and nothing else fits, *lucky* when it's right and something else fits, and *wrong* otherwise. The other explanation that a lucky report gives does fit. Only the first accusation counts.
+- The clerk is said to have proved a case exactly when her own sniffs, at most twelve, leave only the truth.
+
+**Saved cases**
+
+- A case's file replays as its moves were made, against the culprits of its number. It holds no verdict or outcome, so nothing in a save can make the notebook, the report or the list of cases disagree with those moves.
+- A move that the rules allow is written in its case's file. No move drops a case, changes another one, gives back a sniff or a hint, or reopens a closed case.
+- A case is charged for at most three hints, and hearing the same one again is free.
+- The list of cases has each case on file once, with the outcome and the number of sniffs that its report has.
+- A new case is one that isn't on file, for as long as there is one.
+
+The proofs stop at what's drawn and at the browser's storage. They cover calls that return, and the rule about the dialog relies on Stet's experimental model of a page. These are only tested:
+
+- That the page shows what those rules give: the grid with its counts and marks, the cards, the report and the player's record. Five whole games are read back against a plain model. How names and numbers are spelled in a sentence, and the report's reasons for its outcome, are tested too.
+- That the judge's acting gives away nothing but the verdict, and that the clerk gives no advice beyond the three hints.
+- That each move reaches storage and comes back: reloads, Back, two tabs at once, a thousand cases, and storage that's full or damaged. If any part of a save can't be read, the list of cases starts afresh, and the old text is kept in storage under `deodorant-judge.cases.unread`.
+- That a case number's culprits never change. A checksum covers all 99,999 numbers, and four of them are opened in the page.
+- That the first 4,000 case numbers give each volunteer each role about equally often.
 - That the game can be won: following the clerk at every sniff proves at least 95% of the 3,420 possible truths. When this was written, it proved 3,404.
 - The keyboard, and the fit on a phone. The sounds are tested only for playing without an error.
 
 ## The code
 
-It's all in site/src, where a view's styles and a module's tests are beside it.
+It's all in site/src, where a view's styles and a module's tests are beside it. The plain model of a whole game is in whole_games.tests.
 
 | Part | Files |
 |-|-|
