@@ -14,9 +14,18 @@ pub fn suggestion(notebook: Notebook) -> Group? {
   claim if result is some(group) { unevenness(notebook, group) < notebook.remaining.size }
 
   [one, other, ..] = notebook.remaining else return none
+
+  // Each verdict on a group that tells two explanations apart rules out one of them.
+  spec apart = telling_apart(one, other)
+  prove one != other and notebook.remaining.has(one) and notebook.remaining.has(other)
+  prove notebook.forecast(apart).if_stinks > 0 and notebook.forecast(apart).if_passes > 0
+  prove unevenness(notebook, apart) < notebook.remaining.size
+
   var best = improved(notebook, telling_apart(one, other))
   var rng = random.new(notebook.remaining.size)
   for _ in 0..fresh_starts {
+    invariant unevenness(notebook, best) < notebook.remaining.size
+
     candidate = improved(notebook, Group.of(rng.sample(everyone(), 7)))
     if unevenness(notebook, candidate) < unevenness(notebook, best) { best = candidate }
   }
