@@ -23,6 +23,17 @@ spec fn taken(groups: [List<Person>]) -> [List<Person>] {
   occupied[..min(occupied.size, 12)]
 }
 
+// This spares the proof of `replay` a long search.
+proof fn taking_next(groups: [List<Person>], at: Int) {
+  require 0 <= at < groups.size
+  claim Group.of(groups[at]).is_empty() == groups[at].is_empty()
+  claim if groups[at].is_empty() or taken(groups[..at]).size == 12 {
+    taken(groups[..at + 1]) == taken(groups[..at])
+  } else {
+    taken(groups[..at + 1]) == taken(groups[..at]) + [groups[at]]
+  }
+}
+
 spec fn are_sniffs_of(sniffs: [Sniff], groups: [List<Person>]) -> Bool {
   sniffs.size == groups.size
     and every at in 0..groups.size { sniffs[at].group == Group.of(groups[at]) }
@@ -37,6 +48,7 @@ pub fn CaseFile.replay(self) -> Trial {
   for at, people in @groups {
     invariant are_sniffs_of(trial.notebook.sniffs, taken(@groups[..at]))
 
+    proof taking_next(@groups, at)
     _ = trial.sniff(Group.of(people))
   }
 
