@@ -140,3 +140,15 @@ test "a save that's damaged is passed over, and its text is kept" {
   expect tab.texts(css("td.left")) == ["342"]
   expect tab.stored(:local, "deodorant-judge.cases.unread") == damaged
 }
+
+test "a closed case stays closed when another case's file is damaged" {
+  tab = open_case_two()
+  closed = `{"number":2,"accusation":{"first":0,"second":1,"cologne":2}}`
+  tab.store(
+    :local,
+    "deodorant-judge.cases",
+    `{"files":[` + closed + `,{"number":3,"groups":[[20]]}]}`,
+  )
+  tab.reload()
+  expect tab.texts(css(".stamp")) == ["wrong"]
+}
