@@ -1,10 +1,10 @@
 // Which case is open, and its saved file. The address names the case, so that it can be shared.
 import router
 import storage
-import ./archive { Archive, Move }
+import ./archive { Archive, Move, read_archive }
 import ./trial { CaseNumber, last_case_number }
 
-live saved = storage.slot("deodorant-judge.cases", Archive())
+live saved = storage.slot("deodorant-judge.cases", Archive(), from_text: read_archive)
 pub live archive = @saved.value
 
 // The case for an address that doesn't name one.
