@@ -1,3 +1,5 @@
+import ./damage { Damage }
+
 test "a file replays, after being saved, as the game that was played" (
   number: CaseNumber,
   groups: List<List<Person>>,
@@ -44,3 +46,22 @@ test "only the latest case is resumed, and only while it's open" {
   archive.update(9, :accuse(culprits_of(9)))
   expect archive.case_to_resume() is none
 }
+
+type Entry = sound(CaseFile) | damaged(Damage)
+
+test "a save gives back every file that can be read, in order" (entries: List<Entry>) {
+  var texts = List<Text>(), sound = List<CaseFile>()
+  for entry in entries {
+    match entry {
+      :sound(file) => {
+        texts.push(json.encode(file))
+        sound.push(file)
+      }
+      :damaged(damage) => texts.push(damage.text)
+    }
+  }
+
+  expect (read_archive(`{"files":[` + texts.join(",") + "]}") else Archive()).files == sound
+}
+
+expect read_archive(`{"files":[{"number":2},{"numb`) is none

@@ -1,6 +1,7 @@
 import json
 import test_tabs { css, open_tab, wait }
 import ./archive { CaseFile }
+import ./damage { Damage }
 import ./playing { guess, name_culprits, open_case_two, pick, prove_case_two, sniff }
 
 with test_tabs
@@ -155,41 +156,17 @@ test "a closed case stays closed when another case's file is damaged" {
   expect tab.texts(css(".stamp")) == ["wrong"]
 }
 
-table Damage   | text: Str {
-  stranger     | `{"number":50,"groups":[[20]]}`
-  named_twice  | `{"number":50,"accusation":{"first":1,"second":1,"cologne":2}}`
-  no_such_case | `{"number":100000}`
-  no_number    | `{"groups":[[1]]}`
-  two_numbers  | `{"number":50,"number":51}`
-  wrong_type   | `{"number":50,"advised":"twice"}`
-  not_a_file   | `[50]`
-  null         | `null`
-}
-
-type Entry = sound(CaseFile) | damaged(Damage)
-
-test "a move keeps every file that can be read, and the text of every one that can't" (
-  entries: [Entry; 4],
-) {
+test "later moves keep every file that can be read, and the text of one that can't" {
   set_time_limit(120s)
-  var texts = List<Text>(), sound = List<CaseFile>()
-  for at, entry in entries {
-    match entry {
-      :sound(file) => {
-        numbered = CaseFile { ..file, number: 101 + at }
-        texts.push(json.encode(numbered))
-        sound.push(numbered)
-      }
-      :damaged(damage) => texts.push(damage.text)
-    }
-  }
-
+  damaged = `{"files":[{"number":7},` + each(Damage.all).text + `,{"number":8,"groups":[[1]]}]}`
   tab = open_case_two()
-  tab.store(:local, "deodorant-judge.cases", `{"files":[` + texts.join(",") + "]}")
+  tab.store(:local, "deodorant-judge.cases", damaged)
   tab.reload()
-  sniff(tab, "Cleo")
-  written = json.decode<Archive>(tab.stored(:local, "deodorant-judge.cases") else "")
-  expect written.files == sound + [CaseFile { number: 2, groups: [[2]] }]
-  kept = tab.stored_keys(:local).filter_map(key => tab.stored(:local, key))
-  expect texts.all(text => kept.any(it => it.contains(text)))
+  for names in ["Cleo", "Otto"] { sniff(tab, names) }
+  expect json.decode<Archive>(tab.stored(:local, "deodorant-judge.cases") else "").files == [
+    CaseFile { number: 7 },
+    CaseFile { number: 8, groups: [[1]] },
+    CaseFile { number: 2, groups: [[2], [14]] },
+  ]
+  expect tab.stored(:local, "deodorant-judge.cases.replaced") == damaged
 }
