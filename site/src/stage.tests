@@ -39,3 +39,17 @@ test "the acting gives away nothing but the verdict" {
   expect reaction_to("Otto Cleo", "fourth") == one_stinker
   expect fresh != one_stinker
 }
+
+test "a group that another tab beat to the last sniff isn't told that it stinks" {
+  set_time_limit(120s)
+  (one, other) = (open_case_two(), open_case_two())
+  for _ in 0..11 { sniff(one, "Ada") }
+  pick(one, "Cleo")
+  pick(other, "Bo")
+  one.click("Sniff")
+  wait(100ms)
+  other.click("Sniff")
+  wait(3s)
+  expect one.texts(css(".speech strong")) == ["It stinks!"]
+  expect other.texts(css(".speech strong")) == ["By dose is fidished."]
+}
