@@ -53,3 +53,29 @@ test "a group that another tab beat to the last sniff isn't told that it stinks"
   expect one.texts(css(".speech strong")) == ["It stinks!"]
   expect other.texts(css(".speech strong")) == ["By dose is fidished."]
 }
+
+test "with two tabs on a case, each one's judge acts out only the verdict on its own group" {
+  set_time_limit(120s)
+  (sniffs_left, gap) = (each(1, 2), each(100ms, 1400ms))
+  (first, second) =
+    each((("Cleo", "stinks"), ("Bo", "passes")), (("Bo", "passes"), ("Cleo", "stinks")))
+  (one, other) = (open_case_two(), open_case_two())
+  spent = List.filled(12 - sniffs_left, "[0]").join(",")
+  one.store(:local, "deodorant-judge.cases", `{"files":[{"number":2,"groups":[` + spent + "]}]}")
+  pick(one, first.0)
+  pick(other, second.0)
+  one.click("Sniff")
+  wait(gap)
+  other.click("Sniff")
+  var acted = 0
+  for _ in 0..4 {
+    wait(500ms)
+    for (tab, (name, verdict)) in [(one, first), (other, second)] {
+      if tab.count(css(".air")) == 0 { continue }
+      acted += 1
+      expect scene(tab).ends_with("In the booth: {name}.") and tab.texts(css(".sign")) == [verdict]
+    }
+  }
+
+  expect acted > 0 and (other.count(css(".air")) > 0) == (sniffs_left == 2)
+}
