@@ -18,8 +18,8 @@ pub var booth = Group()
 pub var charge = Charge()
 var chosen_mode = Mode.testing
 
-// Whether the judge is still reacting to the last sniff, which lasts until the player moves on.
-var is_reacting = false
+// The group that was just sent in. The judge reacts to it until the player moves on.
+var sent_in: Group? = none
 
 pub live trial = docket.file.replay()
 pub live notebook = @trial.notebook
@@ -27,13 +27,16 @@ pub live report = @trial.report()
 pub live is_nose_spent = @trial.sniffs_left() == 0
 pub live is_solved = @notebook.is_solved()
 pub live mode: Mode = if @is_nose_spent { :accusing } else { @chosen_mode }
-pub live reaction = if @is_reacting and @report is none { @notebook.sniffs.last() } else { none }
 pub live is_sniffing = sniff.running
 pub live is_locked = @is_sniffing or @report is not none
 pub live can_fill_booth = not @is_locked and not @is_nose_spent
 pub live can_sniff = @can_fill_booth and @mode == :testing and not @booth.is_empty()
 
 pub live can_ask_clerk = @can_fill_booth and not @is_solved and docket.file.can_take_hint()
+
+// The last sniff may be another tab's, and then its verdict isn't this group's to hear.
+live last_sniff = @notebook.sniffs.last()
+pub live reaction = if @report is none and @last_sniff?.group == @sent_in { @last_sniff } else { none }
 
 // The accusation that the player is weighing or has made.
 pub live theory =
@@ -47,18 +50,18 @@ task clear_the_court {
   @booth = Group()
   @charge = Charge()
   @chosen_mode = :testing
-  @is_reacting = false
+  @sent_in = none
 }
 
 pub fn switch_to(mode: Mode) {
   if @is_locked { return }
   @chosen_mode = mode
-  @is_reacting = false
+  @sent_in = none
 }
 
 pub fn pick(person: Person) {
   if @is_locked { return }
-  @is_reacting = false
+  @sent_in = none
   match @mode {
     :testing => @booth.toggle(person)
     :accusing => @charge.toggle(person)
@@ -85,7 +88,7 @@ pub action sniff() {
   sound.play_sniff()
   await sleep(sniff_time)
   docket.record(:sniff(@booth))
-  @is_reacting = true
+  @sent_in = @booth
   if @reaction is some(latest) { sound.play_verdict(latest.verdict) }
   @booth = Group()
   if @is_solved { @chosen_mode = :accusing }
