@@ -65,3 +65,10 @@ test "a save gives back every file that can be read, in order" (entries: List<En
 }
 
 expect read_archive(`{"files":[{"number":2},{"numb`) is none
+
+test "a closed case isn't charged for a hint" {
+  var archive = Archive()
+  archive.update(9, :accuse(culprits_of(9)))
+  archive.update(9, :hint)
+  expect archive.file(9).summary().hints == 0
+}
