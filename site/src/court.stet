@@ -36,7 +36,12 @@ pub live can_ask_clerk = @can_fill_booth and not @is_solved and docket.file.can_
 
 // The last sniff may be another tab's, and then its verdict isn't this group's to hear.
 live last_sniff = @notebook.sniffs.last()
-pub live reaction = if @report is none and @last_sniff?.group == @sent_in { @last_sniff } else { none }
+
+pub live reaction = if @report is none and @last_sniff?.group == @sent_in {
+  @last_sniff
+} else {
+  none
+}
 
 // The accusation that the player is weighing or has made.
 pub live theory =
