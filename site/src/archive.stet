@@ -156,7 +156,7 @@ fn CaseFile.after(self, move: Move) -> CaseFile {
 spec fn carries_on(was: CaseFile, now: CaseFile) -> Bool {
   now.groups.starts_with(was.groups)
     and now.advised.starts_with(was.advised)
-    and (was.accusation is none or (now.accusation == was.accusation and now.groups == was.groups))
+    and (was.accusation is none or now == was)
 }
 
 // The case that was played most recently comes last.
