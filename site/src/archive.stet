@@ -116,13 +116,14 @@ pub fn CaseFile.hints_left(self) -> Int {
 
 // To hear the same advice again is free.
 pub fn CaseFile.can_take_hint(self) -> Bool {
-  claim result == (@advised.has(@groups.size) or @advised.size < 3)
+  claim result == (@accusation is none and (@advised.has(@groups.size) or @advised.size < 3))
 
-  @advised.has(@groups.size) or @hints_left() > 0
+  @accusation is none and (@advised.has(@groups.size) or @hints_left() > 0)
 }
 
 fn CaseFile.take_hint(edit self) {
-  spec is_charged = old @advised.size < 3 and not (old @advised).has(old @groups.size)
+  spec is_charged =
+    old @accusation is none and old @advised.size < 3 and not (old @advised).has(old @groups.size)
   claim identical(self, CaseFile { ..old self, advised: @advised })
   claim @advised == if is_charged { old @advised + [@groups.size] } else { old @advised }
 
