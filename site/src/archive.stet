@@ -138,10 +138,20 @@ fn CaseFile.after(self, move: Move) -> CaseFile {
 
   // The move is written down, unless the rules refuse it.
   claim match move {
-    :sniff(group) => if @has_room_for(group) { result.groups == @groups + [group.members()] }
+    :sniff(group) => result.groups
+      == if @has_room_for(group) { @groups + [group.members()] } else { @groups }
     :hint => if @can_take_hint() { result.advised.has(@groups.size) }
     :accuse(accusation) => result.accusation == some(@accusation else accusation)
   }
+
+  // No sniff, hint or accusation is spent by a move of another kind.
+  claim move is :sniff(_) or result.groups == @groups
+  claim move is :hint or result.advised == @advised
+  claim move is :accuse(_) or result.accusation == @accusation
+
+  // No move charges for a fourth hint, for two at once, or for the same one again.
+  claim result.advised.size <= max(@advised.size, 3)
+  claim result.advised.size <= @advised.size + (if @advised.has(@groups.size) { 0 } else { 1 })
 
   var file = copy self
   match move {
