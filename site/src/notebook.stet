@@ -188,14 +188,38 @@ fn Notebook.positions_where(self, is_wanted: fn(Sniff) -> Bool) -> List<Int> {
   positions
 }
 
+// Two lists that have the same explanations, each of them once, are the same size.
+proof fn remaining_is_counted(notebook: Notebook, all: [Explanation]) {
+  require all.all_distinct(it => it) and (every explanation: Explanation { all.has(explanation) })
+  claim notebook.remaining.size == all.count(it => fits(it, notebook.sniffs))
+
+  fitting = all.filter(it => fits(it, notebook.sniffs))
+  pigeonhole(fitting, it => it, notebook.remaining)
+  pigeonhole(notebook.remaining, it => it, fitting)
+}
+
 // How many explanations remained at the start, and after each sniff.
 pub fn Notebook.progress(self) -> List<Size> {
+  spec all = all_explanations()
+  claim result.size == @sniffs.size + 1
+  claim every done in 0..=@sniffs.size {
+    result[done] == all.count(it => fits(it, @sniffs[..done]))
+  }
+
+  claim result[@sniffs.size] == @remaining.size
+
   var replayed = Notebook()
+  proof remaining_is_counted(replayed, all)
   var counts: List<Size> = [replayed.remaining.size]
-  for sniff in @sniffs {
+  for at, sniff in @sniffs {
+    invariant replayed.sniffs == @sniffs[..at] and counts.size == at + 1
+    invariant every done in 0..=at { counts[done] == all.count(it => fits(it, @sniffs[..done])) }
+
     replayed.record(sniff)
+    proof remaining_is_counted(replayed, all)
     counts.push(replayed.remaining.size)
   }
 
+  proof remaining_is_counted(self, all)
   counts
 }
