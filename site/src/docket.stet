@@ -22,7 +22,11 @@ task keep_case_in_address {
 
 fn parse_number(text: Str) -> CaseNumber? { CaseNumber.of(try text.to_int()) }
 
-fn unplayed_number() -> CaseNumber { @archive.unplayed_from(1 + Random.below(last_case_number)) }
+fn unplayed_number() -> CaseNumber {
+  claim not @archive.has(result) or (every case: CaseNumber { @archive.has(case) })
+
+  @archive.unplayed_from(1 + Random.below(last_case_number))
+}
 
 pub fn open_new_case() { router.push("?case={unplayed_number()}") }
 
