@@ -7,6 +7,14 @@ A deduction game for the browser. Of twenty volunteers, two have a failed deodor
 
 It's written in Stet, whose pages are experimental. It has been tried only in Chromium.
 
+## Questions for the owner
+
+SPEC.md doesn't settle these.
+
+- Should a half-picked group or accusation outlast a reload? Only moves are saved, so a reload or a visit to another case clears it.
+- Should the player be told when a saved case can't be read? It's left out without a word, and can be played again.
+- Should the clerk be able to prove every case? Some strategy proves all 3,420 truths in twelve sniffs. She takes the most even split that she finds at each sniff, which leaves a few to a guess.
+
 ## How to play
 
 1. Click volunteers, or type their initials, to send them into the booth. The bar below shows how the group would split the explanations that are left. Aim for half and half: there are 3,420 to start with, and twelve sniffs can tell apart at most 4,096.
@@ -26,7 +34,7 @@ These are proved, for every case and any groups.
 - The notebook holds exactly the explanations that fit every sniff, each of them once.
 - It clears a person exactly when none of those names them, either as a stinker or as the wearer, and exposes them exactly when all give them the same role. So a culprit is never cleared, and nobody is marked as something that they aren't.
 - A person's odds of a role are the share of those explanations that give it to them, to the nearest percent, except that rounding never makes it 0 or 100.
-- The forecast counts the remaining explanations under each verdict.
+- The forecast counts the remaining explanations under each verdict. Each count in the grid's "Left" column is of the explanations that fit the sniffs up to that row.
 - The clerk has a group to suggest whenever two or more explanations are left, and either verdict on it rules some out.
 
 **The accusation and the report**
@@ -39,16 +47,16 @@ These are proved, for every case and any groups.
 **Saved cases**
 
 - A case's file replays as its moves were made, against the culprits of its number. It holds no verdict or outcome, so nothing in a save can make the notebook, the report or the list of cases disagree with those moves.
-- A move that the rules allow is written in its case's file. No move drops a case, changes another one, gives back a sniff or a hint, or reopens a closed case.
+- A move that the rules allow is written in its case's file. It spends no sniff, hint or accusation but its own. No move drops a case, changes another one, gives back a sniff or a hint, or changes anything in a closed case.
 - A case is charged for at most three hints, and hearing the same one again is free.
 - The list of cases has each case on file once, with the outcome and the number of sniffs that its report has.
-- A new case is one that isn't on file, for as long as there is one.
+- The number that's picked for a new case isn't on file, for as long as there is such a number.
 
-The proofs stop at what's drawn and at the browser's storage. They cover calls that return, and the rule about the dialog relies on Stet's experimental model of a page. These are only tested:
+The proofs stop at what's drawn and at the browser's storage. They cover calls that return, and the rules about the dialog and a new case rely on Stet's experimental model of a page. These are only tested:
 
-- That the page shows what those rules give: the grid with its counts and marks, the cards, the report and the player's record. Five whole games are read back against a plain model. How names and numbers are spelled in a sentence, and the report's reasons for its outcome, are tested too.
-- That the judge's acting gives away nothing but the verdict, and that the clerk gives no advice beyond the three hints.
-- That each move reaches storage and comes back: reloads, Back, two tabs at once, a thousand cases, and storage that's full or damaged. If any part of a save can't be read, the list of cases starts afresh, and the old text is kept in storage under `deodorant-judge.cases.unread`.
+- That the page shows what those rules give: the grid, the cards, the report and the player's record. Five whole games are read back against a plain model. How names and numbers are spelled in a sentence, and the report's reasons for its outcome, are tested too.
+- That the judge's acting gives away nothing but the verdict, that he acts it out only for the group that this tab sent in, and that the clerk gives no advice beyond the three hints.
+- That each move reaches storage and comes back: reloads, Back, two tabs at once, a thousand cases, and storage that's full or damaged. A case whose file can't be read is left out, the others stay, and the old text is kept in storage under `deodorant-judge.cases.replaced`, if there's room. If no file can be read, as when the save isn't JSON, the list starts afresh, and the text is kept under `deodorant-judge.cases.unread`.
 - That a case number's culprits never change. A checksum covers all 99,999 numbers, and four of them are opened in the page.
 - That the first 4,000 case numbers give each volunteer each role about equally often.
 - That the game can be won: following the clerk at every sniff proves at least 95% of the 3,420 possible truths. When this was written, it proved 3,404.
