@@ -209,7 +209,6 @@ pub fn Notebook.progress(self) -> List<Size> {
   claim result[@sniffs.size] == @remaining.size
 
   var replayed = Notebook()
-  proof remaining_is_counted(replayed, all)
   var counts: List<Size> = [replayed.remaining.size]
   for at, sniff in @sniffs {
     invariant replayed.sniffs == @sniffs[..at] and counts.size == at + 1
