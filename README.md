@@ -1,23 +1,36 @@
 # The Deodorant Judge
 
-A deduction game for the browser. Of twenty volunteers, two have a failed deodorant, and a third wears a cologne so strong that any group with them in it passes. The judge's nose is good for twelve sniffs. Name all three.
+A deduction game for the browser. Two of the volunteers have a failed deodorant, and a third wears a cologne so strong that any group with them in it passes. The judge's nose is good for a dozen sniffs at most. Name all three.
 
     stet run --watch    # serves it at http://127.0.0.1:8080
     stet release        # writes the site to site/dist
 
 It's written in Stet, whose pages are experimental. It has been tried only in Chromium.
 
-## Questions for the owner
+## The courts
 
-SPEC.md doesn't settle these.
+All four are open from the start. SPEC.md describes the High Court.
 
-- Should a half-picked group or accusation outlast a reload? Only moves are saved, so a reload or a visit to another case clears it.
-- Should the player be told when a saved case can't be read? It's left out without a word, and can be played again.
-- Should the clerk be able to prove every case? Some strategy proves all 3,420 truths in twelve sniffs. She takes the most even split that she finds at each sniff, which leaves a few to a guess.
+| Court | In the address | Volunteers | Sniffs | Explanations |
+|-|-|-|-|-|
+| Small Claims | small | 8, Ada to Hana | 10 | 168 |
+| County Court | county | 12, Ada to Lola | 11 | 660 |
+| High Court | high | all 20 | 12 | 3,420 |
+| Night Court | night | 12, Ada to Lola | 11, unaided | 660 |
+
+- Absent volunteers appear nowhere, and their keys do nothing.
+- Each court has cases 1 to 99,999, as in `?court=small&case=2`. The same number in another court is a separate case, with its own culprits. No move in one court changes a case in another.
+- Choosing a court opens its latest case if that's still open, and otherwise an unplayed one. The latest is the one with the most recent move. "Next case" and "Start a new case" stay in the court.
+- A link with no court, or an unknown one, means the High Court, and so does every case that was saved before there were courts. A missing or bad number is like choosing the court. A bare address, with neither `court` nor `case`, is like choosing the court of the latest case on file, or the High Court on a first visit.
+- Case files names each case's court, and has a tally for each court. A shared result names the court and links to it.
+
+**In the Night Court,** the notebook has only the groups and their verdicts until the accusation. Nothing that's seen, heard or read out says what they imply, there are no hints, and Accuse always asks the same question. Afterward the full notebook appears, and the outcome follows the usual rule. The player can pencil "not a stinker" and "not the cologne" on anyone. Marks are free, may be mistaken, restrict nothing, are saved with the case, and are fixed once it's closed.
+
+The owner has settled that a half-picked group isn't saved, that an unreadable case is left out silently, that the clerk needn't prove every case, and that older builds needn't read new saves.
 
 ## How to play
 
-1. Click volunteers, or type their initials, to send them into the booth. The bar below shows how the group would split the explanations that are left. Aim for half and half: there are 3,420 to start with, and twelve sniffs can tell apart at most 4,096.
+1. Click volunteers, or type their initials, to send them into the booth. The bar below shows how the group would split the explanations that are left. Aim for half and half: the High Court has 3,420 to start with, and twelve sniffs can tell apart at most 4,096.
 2. Press **Sniff**. The notebook records the verdict, and updates everyone's odds. A row's number puts that group back in the booth. Three times in a case, the clerk will pick a group for you.
 3. Under **Name the culprits**, pick two stinkers and the cologne wearer, and accuse them. You can do that at any time, but only once.
 
