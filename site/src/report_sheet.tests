@@ -1,5 +1,5 @@
 import test_tabs { css, wait }
-import ./playing { guess, open_case_two, prove_case_two, sniff }
+import ./playing { guess, open_case_two, pick, prove_case_two, sniff }
 
 with test_tabs
 
@@ -78,4 +78,14 @@ test "the second half of a double click can't skip the report" {
   expect tab.is_disabled("Next case")
   wait(1s)
   expect tab.is_enabled("Next case")
+}
+
+test "a group that was picked but never sniffed isn't left in the grid beside the report" {
+  tab = open_case_two()
+  sniff(tab, "Cleo")
+  pick(tab, "Ada Bo Dev")
+  expect tab.texts(css("tbody tr:nth-child(2) .member")) == ["A", "B", "D"]
+  guess(tab, "Cleo Otto Femi")
+  expect tab.texts(css(".stamp")) == ["lucky"]
+  expect tab.count(css("tbody tr:nth-child(2) .member")) == 0
 }

@@ -44,7 +44,7 @@ pub view SniffGrid() {
             cleared={@cleared}
           />
         } else {
-          is_next = position == court.notebook.sniffs.size
+          is_next = position == court.notebook.sniffs.size and court.report is none
           <tr class="penciled">
             <th scope="row">{position + 1}</th>
             <Cells group={if is_next { court.booth } else { Group() }} cleared={@cleared}/>
