@@ -3,7 +3,7 @@
 import json { Json }
 import ./notebook { Sniff, fits, is_proved_by }
 import ./smell { Explanation, Group, Person }
-import ./trial { CaseNumber, Outcome, Trial, culprits_of, last_case_number, sniff_limit }
+import ./trial { Case, CaseNumber, Outcome, Trial, culprits_of, last_case_number }
 
 const hint_limit = 3
 
@@ -16,6 +16,8 @@ pub data CaseFile {
 }
 
 pub CaseFile is Json { removed = ["outcome"] }
+
+pub fn CaseFile.case(self) -> Case { Case { court: :high, number: @number } }
 
 // The groups that the judge takes. The page saves no others, but a file can be written by hand.
 spec fn taken(groups: [List<Person>]) -> [List<Person>] {
@@ -40,11 +42,11 @@ spec fn are_sniffs_of(sniffs: [Sniff], groups: [List<Person>]) -> Bool {
 }
 
 pub fn CaseFile.replay(self) -> Trial {
-  claim result.is_about(culprits_of(@number))
+  claim result.is_about(culprits_of(@case()))
   claim are_sniffs_of(result.notebook.sniffs, taken(@groups))
   claim result.accusation == @accusation
 
-  var trial = Trial(culprits_of(@number))
+  var trial = Trial(:high, culprits_of(@case()))
   for at, people in @groups {
     invariant are_sniffs_of(trial.notebook.sniffs, taken(@groups[..at]))
 
@@ -89,12 +91,12 @@ pub fn CaseFile.summary(self) -> Summary {
 
   claim result.number == @number and result.hints == @advised.size
 
-  truth = culprits_of(@number)
+  truth = culprits_of(@case())
   var sniffs = List<Sniff>()
   for at, people in @groups {
-    invariant are_sniffs_of(sniffs, taken(@groups[..at])) and fits(truth, sniffs)
+    invariant are_sniffs_of(sniffs, taken(@groups[..at])) and fits(truth, :high, sniffs)
 
-    if people.is_empty() or sniffs.size == sniff_limit { continue }
+    if people.is_empty() or sniffs.size == @case().court.sniff_limit { continue }
     group = Group.of(people)
     sniffs.push(Sniff { group, verdict: truth.verdict_on(group) })
   }
@@ -102,7 +104,7 @@ pub fn CaseFile.summary(self) -> Summary {
   outcome: Outcome? = match @accusation {
     none => none
     some(names) if names != truth => some(:wrong)
-    some(_) => some(if is_proved_by(truth, sniffs) { :proved } else { :lucky })
+    some(_) => some(if is_proved_by(truth, :high, sniffs) { :proved } else { :lucky })
   }
 
   Summary { number: @number, outcome, sniffs: sniffs.size, hints: @advised.size }

@@ -6,7 +6,7 @@ test "a file replays, after being saved, as the game that was played" (
   accusation: Explanation?,
 ) {
   set_time_limit(120s)
-  var played = Trial(culprits_of(number)), file = CaseFile { number }
+  var played = Trial(:high, culprits_of(Case { court: :high, number })), file = CaseFile { number }
 
   // Fourteen groups are enough to run past the end of the nose.
   for people in groups[..min(groups.size, 14)] {
@@ -43,7 +43,7 @@ test "only the latest case is resumed, and only while it's open" {
   expect archive.case_to_resume() is none
   for number in [5, 9, 7] { archive.update(number, :hint) }
   expect archive.case_to_resume() == some(7)
-  archive.update(9, :accuse(culprits_of(9)))
+  archive.update(9, :accuse(culprits_of(Case { court: :high, number: 9 })))
   expect archive.case_to_resume() is none
 }
 
@@ -68,7 +68,7 @@ expect read_archive(`{"files":[{"number":2},{"numb`) is none
 
 test "a closed case isn't charged for a hint" {
   var archive = Archive()
-  archive.update(9, :accuse(culprits_of(9)))
+  archive.update(9, :accuse(culprits_of(Case { court: :high, number: 9 })))
   archive.update(9, :hint)
   expect archive.file(9).summary().hints == 0
 }

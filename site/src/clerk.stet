@@ -1,7 +1,8 @@
 // The clerk suggests groups. She reads only the notebook, so she knows no more than the player.
 import random
+import ./courts { Court }
 import ./notebook { Notebook, fits, is_only_fit }
-import ./smell { Explanation, Group, everyone }
+import ./smell { Explanation, Group }
 import ./trial { Trial }
 
 const fresh_starts = 6
@@ -13,6 +14,9 @@ pub fn suggestion(notebook: Notebook) -> Group? {
   // Her advice never wastes a sniff: whatever the verdict, it rules something out.
   claim if result is some(group) { unevenness(notebook, group) < notebook.remaining.size }
 
+  // She sends for nobody who is absent.
+  claim if result is some(group) { notebook.court.calls_all(group) }
+
   [one, other, ..] = notebook.remaining else return none
 
   // Each verdict on a group that tells two explanations apart rules out one of them.
@@ -23,10 +27,12 @@ pub fn suggestion(notebook: Notebook) -> Group? {
 
   var best = improved(notebook, telling_apart(one, other))
   var rng = random.new(notebook.remaining.size)
+  about_a_third = (notebook.court.headcount + 1) / 3
   for _ in 0..fresh_starts {
     invariant unevenness(notebook, best) < notebook.remaining.size
 
-    candidate = improved(notebook, Group.of(rng.sample(everyone(), 7)))
+    start = Group.of(rng.sample(notebook.court.volunteers(), about_a_third))
+    candidate = improved(notebook, start)
     if unevenness(notebook, candidate) < unevenness(notebook, best) { best = candidate }
   }
 
@@ -47,11 +53,12 @@ fn unevenness(notebook: Notebook, group: Group) -> Size {
 // Moves one person in or out at a time, for as long as that evens the split.
 fn improved(notebook: Notebook, start: Group) -> Group {
   claim unevenness(notebook, result) <= unevenness(notebook, start)
+  claim if notebook.court.calls_all(start) { notebook.court.calls_all(result) }
 
   var best = start, best_score = unevenness(notebook, start)
   loop {
     score_before = best_score
-    for person in everyone() {
+    for person in notebook.court.volunteers() {
       var candidate = best
       candidate.toggle(person)
       score = unevenness(notebook, candidate)
@@ -72,12 +79,15 @@ fn telling_apart(one: Explanation, other: Explanation) -> Group {
 }
 
 // The notebook that the clerk would have ended with, had she taken the whole case herself.
-pub fn work_alone(truth: Explanation) -> Notebook {
-  // She plays by the rules, and stops only when she has proof or the nose is spent.
-  claim fits(truth, result.sniffs) and result.sniffs.size <= 12
-  claim is_only_fit(truth, result.sniffs) or result.sniffs.size == 12
+pub fn work_alone(court: Court, truth: Explanation) -> Notebook {
+  require court.can_hear(truth)
 
-  var trial = Trial(truth)
+  // She plays by the rules, and stops only when she has proof or the nose is spent.
+  claim result.court == court
+  claim fits(truth, court, result.sniffs) and result.sniffs.size <= court.sniff_limit
+  claim is_only_fit(truth, court, result.sniffs) or result.sniffs.size == court.sniff_limit
+
+  var trial = Trial(court, truth)
   while suggestion(trial.notebook) is some(group) {
     if not trial.sniff(group) { break }
   }

@@ -2,7 +2,7 @@ import ./notebook { Sniff }
 import ./smell { Verdict }
 
 test "the clerk opens with eight people, which is the most even split that there is" {
-  notebook = Notebook()
+  notebook = Notebook(:high)
   group = suggestion(notebook) else panic("there's plenty to find out")
   expect group.members().size == 8
 
@@ -14,7 +14,7 @@ test "the clerk opens with eight people, which is the most even split that there
 // proves.
 fn cases_proved(notebook: Notebook) -> Int {
   group = suggestion(notebook) else return 1
-  if notebook.sniffs.size == 12 { return 0 }
+  if notebook.sniffs.size == notebook.court.sniff_limit { return 0 }
   var proved = 0
   for verdict in Verdict.all {
     var next = copy notebook
@@ -27,5 +27,11 @@ fn cases_proved(notebook: Notebook) -> Int {
 
 test "the clerk proves at least 95% of all cases in a dozen sniffs, so the game can be won" {
   set_time_limit(120s)
-  expect cases_proved(Notebook()) >= 3420 * 95 / 100
+  expect cases_proved(Notebook(:high)) >= 3420 * 95 / 100
+}
+
+test "in the smaller courts, the clerk proves every case" {
+  set_time_limit(120s)
+  expect cases_proved(Notebook(:small)) == 168
+  expect cases_proved(Notebook(:county)) == 660
 }

@@ -4,7 +4,6 @@ import ./charge_bar { ChargeBar }
 import ./court { Mode }
 import ./lineup { Legend, Lineup }
 import ./sniff_bar { SniffBar }
-import ./trial { sniff_limit }
 
 pub view Desk() {
   <div class="desk">
@@ -34,8 +33,8 @@ pub view Desk() {
 
 view NoseMeter(left: Int) {
   <p class="nose-meter">
-    <svg viewBox="0 0 {sniff_limit * 12} 16" aria-hidden="true">
-      for index in 0..sniff_limit {
+    <svg viewBox="0 0 {court.notebook.court.sniff_limit * 12} 16" aria-hidden="true">
+      for index in 0..court.notebook.court.sniff_limit {
         <path
           class.spent={index >= left}
           d="M{index * 12 + 8} 1q-1 5-6 9q-2 5 3 4q5 2 6-2q0-2-2-3z"

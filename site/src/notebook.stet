@@ -1,6 +1,7 @@
 // The notebook: the sniffs so far, and all that follows from them. It never sees the truth.
+import ./courts { Court }
 import ./percent { percent }
-import ./smell { Explanation, Group, Person, Role, Verdict, everyone, volunteer_count }
+import ./smell { Explanation, Group, Person, Role, Verdict }
 
 pub data Sniff { group: Group, verdict: Verdict }
 
@@ -11,32 +12,40 @@ pub fn Sniff.agrees_with(self, explanation: Explanation) -> Bool {
 // What the notebook can say about one person.
 pub type Standing = cleared | suspected | exposed(Role)
 
-pub type Notebook { pub readonly sniffs: List<Sniff>, pub readonly remaining: List<Explanation> }
+pub type Notebook {
+  pub readonly court: Court,
+  pub readonly sniffs: List<Sniff>,
+  pub readonly remaining: List<Explanation>,
+}
   // The explanations that remain are exactly those that fit every sniff, and none is counted twice.
-  claim every explanation: Explanation { @remaining.has(explanation) == fits(explanation, @sniffs) }
+  claim every explanation: Explanation {
+    @remaining.has(explanation) == fits(explanation, @court, @sniffs)
+  }
   claim @remaining.all_distinct(explanation => explanation)
 
-pub spec fn fits(explanation: Explanation, sniffs: [Sniff]) -> Bool {
-  every sniff in sniffs { explanation.verdict_on(sniff.group) == sniff.verdict }
+// An explanation that names someone who is absent fits nothing.
+pub spec fn fits(explanation: Explanation, court: Court, sniffs: [Sniff]) -> Bool {
+  court.can_hear(explanation)
+    and every sniff in sniffs { explanation.verdict_on(sniff.group) == sniff.verdict }
 }
 
 // This is what proof means.
-pub spec fn is_only_fit(explanation: Explanation, sniffs: [Sniff]) -> Bool {
-  every other: Explanation { fits(other, sniffs) == (other == explanation) }
+pub spec fn is_only_fit(explanation: Explanation, court: Court, sniffs: [Sniff]) -> Bool {
+  every other: Explanation { fits(other, court, sniffs) == (other == explanation) }
 }
 
 // Decides the same without the cost of a notebook, for when there are many cases to judge at once.
-pub fn is_proved_by(explanation: Explanation, sniffs: [Sniff]) -> Bool {
-  claim result == is_only_fit(explanation, sniffs)
+pub fn is_proved_by(explanation: Explanation, court: Court, sniffs: [Sniff]) -> Bool {
+  claim result == is_only_fit(explanation, court, sniffs)
 
-  for cologne in 0..volunteer_count {
+  for cologne in 0..court.headcount {
     // Nobody who stood in a stink wears the cologne, which spares most of the search.
     if sniffs.any(sniff => sniff.verdict == :stinks and sniff.group.has(cologne)) { continue }
-    for first in 0..volunteer_count {
-      for second in first + 1..volunteer_count {
+    for first in 0..court.headcount {
+      for second in first + 1..court.headcount {
         invariant every e: Explanation {
           if (e.cologne, e.first, e.second) < (cologne, first, second) {
-            e == explanation or not fits(e, sniffs)
+            e == explanation or not fits(e, court, sniffs)
           }
         }
 
@@ -47,26 +56,27 @@ pub fn is_proved_by(explanation: Explanation, sniffs: [Sniff]) -> Bool {
     }
   }
 
-  sniffs.all(sniff => sniff.agrees_with(explanation))
+  court.can_hear(explanation) and sniffs.all(sniff => sniff.agrees_with(explanation))
 }
 
-pub fn Notebook.new() -> Notebook {
-  claim result.sniffs.is_empty()
+pub fn Notebook.new(court: Court) -> Notebook {
+  claim result.court == court and result.sniffs.is_empty()
 
-  Notebook { sniffs: [], remaining: all_explanations() }
+  Notebook { court, sniffs: [], remaining: all_explanations(court) }
 }
 
-fn all_explanations() -> List<Explanation> {
-  claim every explanation: Explanation { result.has(explanation) }
+fn all_explanations(court: Court) -> List<Explanation> {
+  claim every explanation: Explanation { result.has(explanation) == court.can_hear(explanation) }
   claim result.all_distinct(explanation => explanation)
 
   var all = List<Explanation>()
-  for first in 0..volunteer_count {
-    for second in first + 1..volunteer_count {
-      for cologne in 0..volunteer_count {
+  for first in 0..court.headcount {
+    for second in first + 1..court.headcount {
+      for cologne in 0..court.headcount {
         // The list has just the explanations that come before this one, so this one is new.
         invariant every e: Explanation {
-          all.has(e) == ((e.first, e.second, e.cologne) < (first, second, cologne))
+          all.has(e)
+            == (court.can_hear(e) and (e.first, e.second, e.cologne) < (first, second, cologne))
         }
 
         if cologne != first and cologne != second {
@@ -80,22 +90,22 @@ fn all_explanations() -> List<Explanation> {
 }
 
 pub fn Notebook.record(edit self, sniff: Sniff) {
-  claim @sniffs == old @sniffs + [sniff]
+  claim @sniffs == old @sniffs + [sniff] and @court == old @court
 
   @remaining = @remaining.filter(explanation => sniff.agrees_with(explanation))
   @sniffs.push(sniff)
 }
 
 pub fn Notebook.proves(self, theory: Explanation) -> Bool {
-  claim result == is_only_fit(theory, @sniffs)
+  claim result == is_only_fit(theory, @court, @sniffs)
 
   @remaining == [theory]
 }
 
 pub fn Notebook.is_solved(self) -> Bool {
-  claim result == (any explanation: Explanation { is_only_fit(explanation, @sniffs) })
+  claim result == (any explanation: Explanation { is_only_fit(explanation, @court, @sniffs) })
 
-  prove if @remaining.size == 1 { is_only_fit(@remaining[0], @sniffs) }
+  prove if @remaining.size == 1 { is_only_fit(@remaining[0], @court, @sniffs) }
   @remaining.size == 1
 }
 
@@ -118,7 +128,7 @@ fn Notebook.count_naming(self, person: Person, role: Role) -> Size {
 // The percentage of the remaining explanations that give this person this role.
 pub fn Notebook.odds(self, person: Person, role: Role) -> Int {
   claim (result == 0) == (every explanation: Explanation {
-    if fits(explanation, @sniffs) { not explanation.names(person, role) }
+    if fits(explanation, @court, @sniffs) { not explanation.names(person, role) }
   })
 
   claim result == percent(@remaining.count(it => it.names(person, role)), @remaining.size)
@@ -129,7 +139,7 @@ pub fn Notebook.odds(self, person: Person, role: Role) -> Int {
 pub fn Notebook.standing(self, person: Person) -> Standing {
   // A person is cleared exactly when no explanation that fits the sniffs implicates them.
   claim (result == :cleared) == (every explanation: Explanation {
-    if fits(explanation, @sniffs) {
+    if fits(explanation, @court, @sniffs) {
       person != explanation.first and person != explanation.second and person != explanation.cologne
     }
   })
@@ -137,7 +147,7 @@ pub fn Notebook.standing(self, person: Person) -> Standing {
   // A person is exposed only if every explanation that fits gives them that role.
   claim if result is :exposed(role) {
     every explanation: Explanation {
-      if fits(explanation, @sniffs) { explanation.names(person, role) }
+      if fits(explanation, @court, @sniffs) { explanation.names(person, role) }
     }
   }
 
@@ -158,14 +168,16 @@ pub fn Notebook.standing(self, person: Person) -> Standing {
 }
 
 pub fn Notebook.people_who_are(self, standing: Standing) -> List<Person> {
-  claim every person: Person { result.has(person) == (@standing(person) == standing) }
+  claim every person: Person {
+    result.has(person) == (@court.calls(person) and @standing(person) == standing)
+  }
 
-  everyone().filter(person => @standing(person) == standing)
+  @court.volunteers().filter(person => @standing(person) == standing)
 }
 
 // The positions of the sniffs that rule this explanation out.
 pub fn Notebook.objections_to(self, explanation: Explanation) -> List<Int> {
-  claim result.is_empty() == fits(explanation, @sniffs)
+  claim if @court.can_hear(explanation) { result.is_empty() == fits(explanation, @court, @sniffs) }
   claim result == range_list(0, @sniffs.size)
     .filter(at => explanation.verdict_on(@sniffs[at].group) != @sniffs[at].verdict)
 
@@ -190,29 +202,33 @@ fn Notebook.positions_where(self, is_wanted: fn(Sniff) -> Bool) -> List<Int> {
 
 // Two lists that have the same explanations, each of them once, are the same size.
 proof fn remaining_is_counted(notebook: Notebook, all: [Explanation]) {
-  require all.all_distinct(it => it) and (every explanation: Explanation { all.has(explanation) })
-  claim notebook.remaining.size == all.count(it => fits(it, notebook.sniffs))
+  require all.all_distinct(it => it)
+  require every it: Explanation { all.has(it) == notebook.court.can_hear(it) }
+  claim notebook.remaining.size == all.count(it => fits(it, notebook.court, notebook.sniffs))
 
-  fitting = all.filter(it => fits(it, notebook.sniffs))
+  fitting = all.filter(it => fits(it, notebook.court, notebook.sniffs))
   pigeonhole(fitting, it => it, notebook.remaining)
   pigeonhole(notebook.remaining, it => it, fitting)
 }
 
 // How many explanations remained at the start, and after each sniff.
 pub fn Notebook.progress(self) -> List<Size> {
-  spec all = all_explanations()
+  spec all = all_explanations(@court)
   claim result.size == @sniffs.size + 1
   claim every done in 0..=@sniffs.size {
-    result[done] == all.count(it => fits(it, @sniffs[..done]))
+    result[done] == all.count(it => fits(it, @court, @sniffs[..done]))
   }
 
   claim result[@sniffs.size] == @remaining.size
 
-  var replayed = Notebook()
+  var replayed = Notebook(@court)
   var counts: List<Size> = [replayed.remaining.size]
   for at, sniff in @sniffs {
+    invariant replayed.court == @court
     invariant replayed.sniffs == @sniffs[..at] and counts.size == at + 1
-    invariant every done in 0..=at { counts[done] == all.count(it => fits(it, @sniffs[..done])) }
+    invariant every done in 0..=at {
+      counts[done] == all.count(it => fits(it, @court, @sniffs[..done]))
+    }
 
     replayed.record(sniff)
     proof remaining_is_counted(replayed, all)

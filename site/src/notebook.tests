@@ -1,15 +1,23 @@
-fn notebook_of(sniffs: [(List<Person>, Verdict)]) -> Notebook {
-  var notebook = Notebook()
+import ./smell { everyone }
+
+fn notebook_of(sniffs: [(List<Person>, Verdict)], court: Court = :high) -> Notebook {
+  var notebook = Notebook(court)
   for (people, verdict) in sniffs { notebook.record(Sniff { group: Group.of(people), verdict }) }
   notebook
 }
 
 test "a blank notebook has 20 wearers times 171 pairs, and suspects everyone" {
-  notebook = Notebook()
+  notebook = Notebook(:high)
   expect notebook.remaining.size == 3420
   expect everyone().all(person => notebook.standing(person) == :suspected)
   expect notebook.count_naming(19, :stinker) == 342
   expect notebook.count_naming(19, :cologne) == 171
+}
+
+test "someone who is absent is never listed as cleared" {
+  notebook = notebook_of([([2], :stinks), ([4], :stinks), ([2, 5], :passes)], court: :small)
+  expect notebook.progress() == [168, 42, 6, 1]
+  expect notebook.people_who_are(:cleared) == [0, 1, 3, 6, 7]
 }
 
 test "passing in company clears nobody, since the cologne may have been there" {
@@ -47,13 +55,14 @@ test "the objections are the sniffs that would have gone the other way" {
 // This counts ordered triples and reads the rule its own way, so it shares no code with the
 // notebook.
 fn slow_count(
+  headcount: Int,
   sniffs: [(List<Person>, Verdict)],
   is_wanted: fn(Person, Person, Person) -> Bool,
 ) -> Int {
   var triples = 0
-  for one in 0..20 {
-    for other in 0..20 {
-      for wearer in 0..20 {
+  for one in 0..headcount {
+    for other in 0..headcount {
+      for wearer in 0..headcount {
         if one == other or wearer == one or wearer == other { continue }
         is_fit = sniffs.all(((people, verdict)) => {
           (verdict == :passes)
@@ -75,13 +84,14 @@ test "the counts match a slow model" (
 ) {
   set_time_limit(120s)
   sniffs = groups.map(people => (people, truth.verdict_on(Group.of(people))))
-  notebook = notebook_of(sniffs)
+  (court, headcount) = each((Court.small, 8), (Court.county, 12), (Court.high, 20))
+  notebook = notebook_of(sniffs, court: court)
   for done, count in notebook.progress() {
-    expect count == slow_count(sniffs[..done], (_, _, _) => true)
+    expect count == slow_count(headcount, sniffs[..done], (_, _, _) => true)
   }
 
   expect notebook.count_naming(person, :stinker)
-    == slow_count(sniffs, (one, other, _) => one == person or other == person)
+    == slow_count(headcount, sniffs, (one, other, _) => one == person or other == person)
   expect notebook.count_naming(person, :cologne)
-    == slow_count(sniffs, (_, _, wearer) => wearer == person)
+    == slow_count(headcount, sniffs, (_, _, wearer) => wearer == person)
 }

@@ -3,7 +3,6 @@ import ./cast { initial_of, name_of, names_of }
 import ./court
 import ./notebook { Sniff }
 import ./smell { Group, Person, Role, everyone }
-import ./trial { sniff_limit }
 
 // The columns that are lit up are the player's theory, or the truth once it's known.
 live featured = if court.report is some(report) { some(report.truth) } else { court.theory }
@@ -35,7 +34,7 @@ pub view SniffGrid() {
       </tr>
     </thead>
     <tbody>
-      for position in 0..sniff_limit {
+      for position in 0..court.notebook.court.sniff_limit {
         if court.notebook.sniffs.get(position) is some(sniff) {
           <SniffRow
             position={position}

@@ -5,7 +5,6 @@ import ./court
 import ./judge { Judge }
 import ./scene
 import ./smell { Verdict }
-import ./trial { sniff_limit }
 
 pub view Stage() {
   live people = scene.occupants.map(occupant => occupant.person)
@@ -25,7 +24,7 @@ pub view Stage() {
       is_sniffing={court.is_sniffing}
     />
     <g transform="translate(655 120)">
-      <Judge mood={scene.act.mood} soreness={F64(court.notebook.sniffs.size) / F64(sniff_limit)}/>
+      <Judge mood={scene.act.mood} soreness={F64(court.notebook.sniffs.size) / F64(court.notebook.court.sniff_limit)}/>
     </g>
     <Bench is_wilted={@verdict == some(:stinks)}/>
     if @verdict is some(verdict) { <Air verdict={verdict}/> }

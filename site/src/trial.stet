@@ -1,14 +1,16 @@
 // One game: a hidden truth, up to a dozen sniffs, one accusation and a report.
 import json { Json }
 import random
+import ./courts { Court }
 import ./notebook { Notebook, Sniff, fits, is_only_fit }
-import ./smell { Explanation, Group, Person, everyone }
-
-pub const sniff_limit = 12
+import ./smell { Explanation, Group, Person }
 
 pub const last_case_number = 99_999
 
 pub type CaseNumber = Int where 1 <= it <= last_case_number
+
+// The same number in another court is another case.
+pub data Case { court: Court, number: CaseNumber }
 
 pub type Outcome = proved | lucky | wrong
 pub Outcome is Json
@@ -27,32 +29,49 @@ pub type Trial {
   pub readonly notebook: Notebook,
   pub readonly accusation: Explanation?,
 }
-  // The judge never gives a false verdict, and never sniffs more than a dozen times.
-  claim fits(@truth, @notebook.sniffs)
-  claim @notebook.sniffs.size <= 12
+  // The culprits are among the court's volunteers, and the judge never gives a false verdict.
+  claim fits(@truth, @notebook.court, @notebook.sniffs)
+  // He never sniffs more often than the court allows.
+  claim @notebook.sniffs.size <= match @notebook.court {
+    :small => 10
+    :county => 11
+    :high => 12
+  }
+  // Nobody who is absent is sniffed or accused.
+  claim every sniff in @notebook.sniffs { @notebook.court.calls_all(sniff.group) }
+  claim if @accusation is some(names) { @notebook.court.can_hear(names) }
 
-pub fn Trial.new(truth: Explanation) -> Trial {
+pub fn Trial.new(court: Court, truth: Explanation) -> Trial {
+  require court.can_hear(truth)
+  claim result.notebook.court == court
   claim result.truth == truth and result.notebook.sniffs.is_empty() and result.accusation is none
 
-  Trial { truth, notebook: Notebook(), accusation: none }
+  Trial { truth, notebook: Notebook(court), accusation: none }
 }
 
 // Lets another module's claims speak of the truth, which its code can't read.
 pub spec fn Trial.is_about(self, truth: Explanation) -> Bool { @truth == truth }
 
-// The same number always has the same culprits, so that a case can be shared.
-pub fn culprits_of(number: CaseNumber) -> Explanation {
-  var rng = random.new(number)
-  [one, other, cologne] = rng.sample(everyone(), 3) else panic("there are over three volunteers")
+// The same case always has the same culprits, so that it can be shared.
+pub fn culprits_of(case: Case) -> Explanation {
+  claim case.court.can_hear(result)
+
+  var rng = random.stream(case.number, case.court.stream)
+  [one, other, cologne] =
+    rng.sample(case.court.volunteers(), 3) else panic("there are over three volunteers")
   Explanation.naming(one, other, cologne) else panic("a sample has nobody twice")
 }
 
-pub fn Trial.sniffs_left(self) -> Int { sniff_limit - @notebook.sniffs.size }
+pub fn Trial.sniffs_left(self) -> Int { Int(@notebook.court.sniff_limit) - @notebook.sniffs.size }
 
-// Returns false if the nose is spent, the case is closed or the booth is empty.
+// Returns false if the nose is spent, the case is closed, or the group is empty or has someone who
+// is absent.
 pub fn Trial.sniff(edit self, group: Group) -> Bool {
   claim result
-    == (old @notebook.sniffs.size < 12 and old @accusation is none and not group.is_empty())
+    == (old @notebook.sniffs.size < @notebook.court.sniff_limit
+      and old @accusation is none
+      and not group.is_empty()
+      and @notebook.court.calls_all(group))
   claim if result {
     @notebook.sniffs == old @notebook.sniffs + [Sniff { group, verdict: @truth.verdict_on(group) }]
   } else {
@@ -60,14 +79,17 @@ pub fn Trial.sniff(edit self, group: Group) -> Bool {
   }
 
   claim @truth == old @truth and @accusation == old @accusation
+  claim @notebook.court == old @notebook.court
 
   if @sniffs_left() == 0 or @accusation is not none or group.is_empty() { return false }
+  if not @notebook.court.calls_all(group) { return false }
   @notebook.record(Sniff { group, verdict: @truth.verdict_on(group) })
   true
 }
 
 // Only the first accusation counts.
 pub fn Trial.accuse(edit self, accusation: Explanation) {
+  require @notebook.court.can_hear(accusation)
   claim @accusation == some(old @accusation else accusation)
   claim @truth == old @truth and identical(@notebook, old @notebook)
 
@@ -82,16 +104,18 @@ pub fn Trial.report(self) -> Report? {
 
   claim if result is some(report) {
     match report.outcome {
-      :proved => report.accusation == @truth and is_only_fit(@truth, @notebook.sniffs)
-      :lucky => report.accusation == @truth and not is_only_fit(@truth, @notebook.sniffs)
+      :proved =>
+        report.accusation == @truth and is_only_fit(@truth, @notebook.court, @notebook.sniffs)
+      :lucky =>
+        report.accusation == @truth and not is_only_fit(@truth, @notebook.court, @notebook.sniffs)
       :wrong => report.accusation != @truth
     }
   }
 
   claim if result is some(report) {
     match report.rival {
-      some(rival) => rival != @truth and fits(rival, @notebook.sniffs)
-      none => is_only_fit(@truth, @notebook.sniffs)
+      some(rival) => rival != @truth and fits(rival, @notebook.court, @notebook.sniffs)
+      none => is_only_fit(@truth, @notebook.court, @notebook.sniffs)
     }
   }
 

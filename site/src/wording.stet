@@ -1,6 +1,7 @@
 // The sentences that tell the player what the evidence shows.
 import ./cast { in_words, name_of }
 import ./clerk
+import ./courts { Court }
 import ./notebook { Notebook, fits, is_only_fit }
 import ./smell { Explanation }
 import ./trial { Report }
@@ -12,15 +13,17 @@ pub fn describe(explanation: Explanation) -> Text {
 
 // How an accusation stands against the notebook, without any knowledge of the truth.
 pub fn assessment(notebook: Notebook, theory: Explanation) -> Text {
+  require notebook.court.can_hear(theory)
+
   // Proof is promised exactly when there is proof, and a guess is given its true odds.
   claim (result == "No other explanation fits. You have proof.")
-    == is_only_fit(theory, notebook.sniffs)
-  claim if fits(theory, notebook.sniffs) and not is_only_fit(theory, notebook.sniffs) {
+    == is_only_fit(theory, notebook.court, notebook.sniffs)
+  claim if fits(theory, notebook.court, notebook.sniffs) and not is_only_fit(theory, notebook.court, notebook.sniffs) {
     result
       == "That fits the notebook, but it's a 1 in {notebook.remaining.size.with_commas()} guess."
   }
 
-  claim if not fits(theory, notebook.sniffs) {
+  claim if not fits(theory, notebook.court, notebook.sniffs) {
     result == "That can't be right: it doesn't fit {sniffs_at(notebook.objections_to(theory))}."
   }
 
@@ -73,16 +76,17 @@ fn sniffs_at(positions: [Int]) -> Text {
 }
 
 // A score to measure the player's own against.
-pub fn par(truth: Explanation) -> Text {
-  spec worked = clerk.work_alone(truth)
+pub fn par(court: Court, truth: Explanation) -> Text {
+  require court.can_hear(truth)
+  spec worked = clerk.work_alone(court, truth)
   claim result
-    == if is_only_fit(truth, worked.sniffs) {
+    == if is_only_fit(truth, court, worked.sniffs) {
       "The clerk, working alone, would have proved it in {worked.sniffs.size} sniffs."
     } else {
       "This was a hard one: even the clerk would have had to guess among {worked.remaining.size}."
     }
 
-  clerks_notebook = clerk.work_alone(truth)
+  clerks_notebook = clerk.work_alone(court, truth)
   count = clerks_notebook.remaining.size
   if count > 1 {
     return "This was a hard one: even the clerk would have had to guess among {count}."

@@ -1,0 +1,33 @@
+// The courts, which differ in how many volunteers they call and how many sniffs they allow.
+import ./smell { Explanation, Group, Person, everyone }
+
+// Each court draws its culprits from its own stream of random numbers, which must never change.
+pub table Court | title: Str     | headcount: Size | sniff_limit: Size | stream: Int {
+  small         | "Small Claims" | 8               | 10                | 1
+  county        | "County Court" | 12              | 11                | 2
+  high          | "High Court"   | 20              | 12                | 0
+}
+
+// A court's volunteers are the first in the line, and the rest are absent.
+pub fn Court.calls(self, person: Person) -> Bool { person < @headcount }
+
+pub fn Court.volunteers(self) -> List<Person> {
+  claim every person: Person { result.has(person) == @calls(person) }
+
+  everyone().filter(person => @calls(person))
+}
+
+pub fn Court.calls_all(self, group: Group) -> Bool {
+  claim result == (every person: Person {
+    if group.has(person) { @calls(person) }
+  })
+
+  group.members().all(person => @calls(person))
+}
+
+pub fn Court.can_hear(self, explanation: Explanation) -> Bool {
+  claim result
+    == (@calls(explanation.first) and @calls(explanation.second) and @calls(explanation.cologne))
+
+  @calls(explanation.second) and @calls(explanation.cologne)
+}
