@@ -1,38 +1,44 @@
 // What's saved between visits. A file holds the player's moves and no verdicts. Those are worked
 // out afresh, so nothing that's saved can make the notebook or the report lie.
 import json { Json }
+import ./courts { Court }
 import ./notebook { Sniff, fits, is_proved_by }
 import ./smell { Explanation, Group, Person }
 import ./trial { Case, CaseNumber, Outcome, Trial, culprits_of, last_case_number }
 
 const hint_limit = 3
 
+// A file that names someone who is absent can't be read.
 pub data CaseFile {
-  key number: CaseNumber,
+  // A file from before there were courts has none.
+  court: Court = :high,
+  number: CaseNumber,
   groups: List<List<Person>> = [],
   // The positions of the sniffs that the clerk has advised on.
   advised: List<Int> = [],
   accusation: Explanation? = none,
 }
+  where groups.all(people => people.all(person => court.calls(person)))
+    and (accusation is not some(names) or court.can_hear(names))
 
 pub CaseFile is Json { removed = ["outcome"] }
 
-pub fn CaseFile.case(self) -> Case { Case { court: :high, number: @number } }
+pub fn CaseFile.case(self) -> Case { Case { court: @court, number: @number } }
 
 // The groups that the judge takes. The page saves no others, but a file can be written by hand.
-spec fn taken(groups: [List<Person>]) -> [List<Person>] {
+spec fn taken(court: Court, groups: [List<Person>]) -> [List<Person>] {
   occupied = groups.filter(people => not people.is_empty())
-  occupied[..min(occupied.size, 12)]
+  occupied[..min(occupied.size, court.sniff_limit)]
 }
 
 // This spares the proof of `replay` a long search.
-proof fn taking_next(groups: [List<Person>], at: Int) {
+proof fn taking_next(court: Court, groups: [List<Person>], at: Int) {
   require 0 <= at < groups.size
   claim Group.of(groups[at]).is_empty() == groups[at].is_empty()
-  claim if groups[at].is_empty() or taken(groups[..at]).size == 12 {
-    taken(groups[..at + 1]) == taken(groups[..at])
+  claim if groups[at].is_empty() or taken(court, groups[..at]).size == court.sniff_limit {
+    taken(court, groups[..at + 1]) == taken(court, groups[..at])
   } else {
-    taken(groups[..at + 1]) == taken(groups[..at]) + [groups[at]]
+    taken(court, groups[..at + 1]) == taken(court, groups[..at]) + [groups[at]]
   }
 }
 
@@ -42,15 +48,16 @@ spec fn are_sniffs_of(sniffs: [Sniff], groups: [List<Person>]) -> Bool {
 }
 
 pub fn CaseFile.replay(self) -> Trial {
-  claim result.is_about(culprits_of(@case()))
-  claim are_sniffs_of(result.notebook.sniffs, taken(@groups))
+  claim result.notebook.court == @court and result.is_about(culprits_of(@case()))
+  claim are_sniffs_of(result.notebook.sniffs, taken(@court, @groups))
   claim result.accusation == @accusation
 
-  var trial = Trial(:high, culprits_of(@case()))
+  var trial = Trial(@court, culprits_of(@case()))
   for at, people in @groups {
-    invariant are_sniffs_of(trial.notebook.sniffs, taken(@groups[..at]))
+    invariant trial.notebook.court == @court
+    invariant are_sniffs_of(trial.notebook.sniffs, taken(@court, @groups[..at]))
 
-    proof taking_next(@groups, at)
+    proof taking_next(@court, @groups, at)
     _ = trial.sniff(Group.of(people))
   }
 
@@ -59,7 +66,10 @@ pub fn CaseFile.replay(self) -> Trial {
 }
 
 spec fn CaseFile.has_room_for(self, group: Group) -> Bool {
-  taken(@groups).size < 12 and @accusation is none and not group.is_empty()
+  taken(@court, @groups).size < @court.sniff_limit
+    and @accusation is none
+    and not group.is_empty()
+    and @court.calls_all(group)
 }
 
 fn CaseFile.sniff(edit self, group: Group) {
@@ -75,13 +85,19 @@ fn CaseFile.sniff(edit self, group: Group) {
 }
 
 fn CaseFile.accuse(edit self, accusation: Explanation) {
-  claim identical(self, CaseFile { ..old self, accusation: old @accusation else accusation })
+  claim identical(self, CaseFile { ..old self, accusation: @accusation })
+  claim @accusation
+    == if @court.can_hear(accusation) {
+      some(old @accusation else accusation)
+    } else {
+      old @accusation
+    }
 
-  if @accusation is none { @accusation = accusation }
+  if @accusation is none and @court.can_hear(accusation) { @accusation = accusation }
 }
 
 // How a case went, in brief. Its outcome is none while it's open.
-pub data Summary { key number: CaseNumber, outcome: Outcome?, sniffs: Size, hints: Size }
+pub data Summary { key case: Case, outcome: Outcome?, sniffs: Size, hints: Size }
 
 // This doesn't replay the case, since the list of cases would be slow if it replayed them all.
 pub fn CaseFile.summary(self) -> Summary {
@@ -89,14 +105,14 @@ pub fn CaseFile.summary(self) -> Summary {
     result.outcome == trial.report()?.outcome and result.sniffs == trial.notebook.sniffs.size
   }
 
-  claim result.number == @number and result.hints == @advised.size
+  claim result.case == @case() and result.hints == @advised.size
 
   truth = culprits_of(@case())
   var sniffs = List<Sniff>()
   for at, people in @groups {
-    invariant are_sniffs_of(sniffs, taken(@groups[..at])) and fits(truth, :high, sniffs)
+    invariant are_sniffs_of(sniffs, taken(@court, @groups[..at])) and fits(truth, @court, sniffs)
 
-    if people.is_empty() or sniffs.size == @case().court.sniff_limit { continue }
+    if people.is_empty() or sniffs.size == @court.sniff_limit { continue }
     group = Group.of(people)
     sniffs.push(Sniff { group, verdict: truth.verdict_on(group) })
   }
@@ -104,10 +120,10 @@ pub fn CaseFile.summary(self) -> Summary {
   outcome: Outcome? = match @accusation {
     none => none
     some(names) if names != truth => some(:wrong)
-    some(_) => some(if is_proved_by(truth, :high, sniffs) { :proved } else { :lucky })
+    some(_) => some(if is_proved_by(truth, @court, sniffs) { :proved } else { :lucky })
   }
 
-  Summary { number: @number, outcome, sniffs: sniffs.size, hints: @advised.size }
+  Summary { case: @case(), outcome, sniffs: sniffs.size, hints: @advised.size }
 }
 
 pub fn CaseFile.hints_left(self) -> Int {
@@ -136,14 +152,15 @@ fn CaseFile.take_hint(edit self) {
 pub type Move = sniff(Group) | hint | accuse(Explanation)
 
 fn CaseFile.after(self, move: Move) -> CaseFile {
-  claim result.number == @number and carries_on(self, result)
+  claim result.case() == @case() and carries_on(self, result)
 
   // The move is written down, unless the rules refuse it.
   claim match move {
     :sniff(group) => result.groups
       == if @has_room_for(group) { @groups + [group.members()] } else { @groups }
     :hint => if @can_take_hint() { result.advised.has(@groups.size) }
-    :accuse(accusation) => result.accusation == some(@accusation else accusation)
+    :accuse(accusation) => result.accusation
+      == if @court.can_hear(accusation) { some(@accusation else accusation) } else { @accusation }
   }
 
   // No sniff, hint or accusation is spent by a move of another kind.
@@ -176,9 +193,8 @@ spec fn carries_on(was: CaseFile, now: CaseFile) -> Bool {
 pub type Archive { pub readonly files: List<CaseFile> = [] }
   // No method loses a case, or anything that was done in one.
   claim every method {
-    every number: CaseNumber {
-      (@has(number) or not (old self).has(number))
-        and carries_on((old self).file(number), @file(number))
+    every case: Case {
+      (@has(case) or not (old self).has(case)) and carries_on((old self).file(case), @file(case))
     }
   }
 
@@ -197,52 +213,51 @@ pub fn read_archive(text: Str) -> Archive? {
   if files.is_empty() { none } else { Archive { files } }
 }
 
-pub fn Archive.has(self, number: CaseNumber) -> Bool { @files.any(file => file.number == number) }
+pub fn Archive.has(self, case: Case) -> Bool { @files.any(file => file.case() == case) }
 
 // A case that hasn't been played has a blank file.
-pub fn Archive.file(self, number: CaseNumber) -> CaseFile {
-  claim result.number == number
-  claim if @files.any(file => file.number == number) {
+pub fn Archive.file(self, case: Case) -> CaseFile {
+  claim result.case() == case
+  claim if @files.any(file => file.case() == case) {
     @files.has(result)
   } else {
-    result == CaseFile { number }
+    result == CaseFile { court: case.court, number: case.number }
   }
 
-  @files.first_where(file => file.number == number) else CaseFile { number }
+  @files.first_where(file => file.case() == case)
+    else CaseFile { court: case.court, number: case.number }
 }
 
-pub fn Archive.update(edit self, number: CaseNumber, move: Move) {
-  claim @file(number) == (old self).file(number).after(move)
-  claim every other: CaseNumber { other == number or @file(other) == (old self).file(other) }
-  claim @files == (old @files).filter(file => file.number != number) + [@file(number)]
+pub fn Archive.update(edit self, case: Case, move: Move) {
+  claim @file(case) == (old self).file(case).after(move)
+  claim every other: Case { other == case or @file(other) == (old self).file(other) }
+  claim @files == (old @files).filter(file => file.case() != case) + [@file(case)]
 
-  file = @file(number).after(move)
-  @files.retain(other => other.number != number)
+  file = @file(case).after(move)
+  @files.retain(other => other.case() != case)
   @files.push(file)
 }
 
 // The player's record, with the latest case first.
 pub fn Archive.summaries(self) -> List<Summary> {
   // Every case on file is listed once, as it would be if it were opened.
-  claim every number: CaseNumber { result.any(row => row.number == number) == @has(number) }
-  claim result.all_distinct(row => row.number)
-  claim every row in result { row == @file(row.number).summary() }
+  claim every case: Case { result.any(row => row.case == case) == @has(case) }
+  claim result.all_distinct(row => row.case)
+  claim every row in result { row == @file(row.case).summary() }
 
-  var rows = List<Summary>(), listed = Set<CaseNumber>()
+  var rows = List<Summary>(), listed = Set<Case>()
   for at, file in @files {
-    invariant every number: CaseNumber {
-      listed.has(number) == @files[..at].any(it => it.number == number)
+    invariant every case: Case {
+      listed.has(case) == @files[..at].any(it => it.case() == case)
     }
 
-    invariant every number: CaseNumber {
-      listed.has(number) == rows.any(row => row.number == number)
-    }
+    invariant every case: Case { listed.has(case) == rows.any(row => row.case == case) }
 
-    invariant rows.all_distinct(row => row.number)
-    invariant every row in rows { row == @file(row.number).summary() }
+    invariant rows.all_distinct(row => row.case)
+    invariant every row in rows { row == @file(row.case).summary() }
 
-    if not listed.has(file.number) {
-      listed.add(file.number)
+    if not listed.has(file.case()) {
+      listed.add(file.case())
       rows.push(file.summary())
     }
   }
@@ -250,23 +265,41 @@ pub fn Archive.summaries(self) -> List<Summary> {
   rows.reversed()
 }
 
-pub fn Archive.case_to_resume(self) -> CaseNumber? {
-  latest = try @files.last()
-  if latest.accusation is none { latest.number } else { none }
+// The court that a bare address leads to.
+pub fn Archive.latest_court(self) -> Court {
+  claim result == if @files.is_empty() { Court.high } else { @files[@files.size - 1].court }
+
+  @files.last()?.court else :high
 }
 
-// The first case from `start` on that hasn't been played, going around to case 1 if need be.
-pub fn Archive.unplayed_from(self, start: CaseNumber) -> CaseNumber {
-  claim not @has(result) or (every number: CaseNumber { @has(number) })
-  claim @has(start) or result == start
+// A court's latest case, if that's still open.
+pub fn Archive.case_to_resume(self, court: Court) -> Case? {
+  claim every case: Case {
+    (result == some(case)) == (any at in 0..@files.size {
+      @files[at].case() == case
+        and case.court == court
+        and @files[at].accusation is none
+        and (every later in at + 1..@files.size { @files[later].court != court })
+    })
+  }
+
+  latest = try @files.last_where(file => file.court == court)
+  if latest.accusation is none { latest.case() } else { none }
+}
+
+// A court's first case from `start` on that hasn't been played, going around to case 1 if need be.
+pub fn Archive.unplayed_from(self, court: Court, start: CaseNumber) -> Case {
+  claim result.court == court
+  claim not @has(result) or (every number: CaseNumber { @has(Case { court, number }) })
+  claim @has(Case { court, number: start }) or result.number == start
 
   for number in start..=last_case_number {
-    if not @has(number) { return number }
+    if not @has(Case { court, number }) { return Case { court, number } }
   }
 
   for number in 1..start {
-    if not @has(number) { return number }
+    if not @has(Case { court, number }) { return Case { court, number } }
   }
 
-  start
+  Case { court, number: start }
 }

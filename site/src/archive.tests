@@ -1,12 +1,14 @@
 import ./damage { Damage }
 
+fn high(number: CaseNumber) -> Case { Case { court: :high, number } }
+
 test "a file replays, after being saved, as the game that was played" (
-  number: CaseNumber,
+  case: Case,
   groups: List<List<Person>>,
   accusation: Explanation?,
 ) {
   set_time_limit(120s)
-  var played = Trial(:high, culprits_of(Case { court: :high, number })), file = CaseFile { number }
+  var played = Trial(case.court, culprits_of(case)), file = Archive().file(case)
 
   // Fourteen groups are enough to run past the end of the nose.
   for people in groups[..min(groups.size, 14)] {
@@ -15,7 +17,7 @@ test "a file replays, after being saved, as the game that was played" (
   }
 
   if accusation is some(named) {
-    played.accuse(named)
+    if case.court.can_hear(named) { played.accuse(named) }
     file.accuse(named)
   }
 
@@ -26,25 +28,54 @@ test "a file replays, after being saved, as the game that was played" (
 
 test "the archive keeps a thousand cases, with the one that was played last at the end" {
   var archive = Archive()
-  for number in 1..=1000 { archive.update(number, :hint) }
-  archive.update(7, :sniff(Group.of([3])))
+  for number in 1..=1000 { archive.update(high(number), :hint) }
+  archive.update(high(7), :sniff(Group.of([3])))
   expect archive.files.size == 1000 and archive.files[0].number == 1
   expect archive.files.last() == CaseFile { number: 7, groups: [[3]], advised: [0] }
 }
 
 test "a new case is never one that's on file, even at the end of the numbers" {
   var archive = Archive()
-  for number in [99_998, 99_999, 1] { archive.update(number, :hint) }
-  expect archive.unplayed_from(99_998) == 2
+  for number in [99_998, 99_999, 1] { archive.update(high(number), :hint) }
+  expect archive.unplayed_from(:high, 99_998) == high(2)
+  expect archive.unplayed_from(:small, 99_998) == Case { court: :small, number: 99_998 }
 }
 
 test "only the latest case is resumed, and only while it's open" {
   var archive = Archive()
-  expect archive.case_to_resume() is none
-  for number in [5, 9, 7] { archive.update(number, :hint) }
-  expect archive.case_to_resume() == some(7)
-  archive.update(9, :accuse(culprits_of(Case { court: :high, number: 9 })))
-  expect archive.case_to_resume() is none
+  expect archive.case_to_resume(:high) is none
+  for number in [5, 9, 7] { archive.update(high(number), :hint) }
+  expect archive.case_to_resume(:high) == some(high(7))
+  archive.update(high(9), :accuse(culprits_of(high(9))))
+  expect archive.case_to_resume(:high) is none
+}
+
+test "each court resumes its own latest case, and the same number is another case in each" {
+  (small, county) = (Case { court: :small, number: 2 }, Case { court: :county, number: 2 })
+  var archive = Archive()
+  expect archive.latest_court() == :high
+  archive.update(high(2), :sniff(Group.of([2])))
+  archive.update(county, :accuse(culprits_of(county)))
+  archive.update(small, :hint)
+  expect archive.latest_court() == :small
+  expect archive.case_to_resume(:small) == small and archive.case_to_resume(:high) == high(2)
+  expect archive.case_to_resume(:county) is none
+  expect archive.summaries() == [
+    Summary { case: small, outcome: none, sniffs: 0, hints: 1 },
+    Summary { case: county, outcome: :lucky, sniffs: 0, hints: 0 },
+    Summary { case: high(2), outcome: none, sniffs: 1, hints: 0 },
+  ]
+}
+
+test "a save from before there were courts has High Court cases, which ended as they did then" {
+  archive = read_archive(
+    `{"files":[{"number":2,"groups":[[2],[14],[2,5,19]],"advised":[1],"accusation":{"first":2,"second":14,"cologne":5}},{"number":7,"groups":[[19]],"advised":[]}]}`
+  )
+
+  expect archive?.summaries() == some([
+    Summary { case: high(7), outcome: none, sniffs: 1, hints: 0 },
+    Summary { case: high(2), outcome: :lucky, sniffs: 3, hints: 1 },
+  ])
 }
 
 type Entry = sound(CaseFile) | damaged(Damage)
@@ -68,7 +99,7 @@ expect read_archive(`{"files":[{"number":2},{"numb`) is none
 
 test "a closed case isn't charged for a hint" {
   var archive = Archive()
-  archive.update(9, :accuse(culprits_of(Case { court: :high, number: 9 })))
-  archive.update(9, :hint)
-  expect archive.file(9).summary().hints == 0
+  archive.update(high(9), :accuse(culprits_of(high(9))))
+  archive.update(high(9), :hint)
+  expect archive.file(high(9)).summary().hints == 0
 }

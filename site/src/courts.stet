@@ -1,4 +1,5 @@
 // The courts, which differ in how many volunteers they call and how many sniffs they allow.
+import json { Json }
 import ./smell { Explanation, Group, Person, everyone }
 
 // Each court draws its culprits from its own stream of random numbers, which must never change.
@@ -7,6 +8,8 @@ pub table Court | title: Str     | headcount: Size | sniff_limit: Size | stream:
   county        | "County Court" | 12              | 11                | 2
   high          | "High Court"   | 20              | 12                | 0
 }
+
+pub Court is Json
 
 // A court's volunteers are the first in the line, and the rest are absent.
 pub fn Court.calls(self, person: Person) -> Bool { person < @headcount }

@@ -26,7 +26,7 @@ test "a closed case stays closed, and the front door then leads to a new one" {
 }
 
 test "a link has the same culprits in the page as in the rules' tests, up to the last number" {
-  (case, truth) = each(
+  (linked, truth) = each(
     (1, "Kofi and Otto stink, and Milo wears the cologne."),
     (4001, "Cleo and Ivan stink, and Sven wears the cologne."),
     (65537, "Kofi and Pia stink, and Lola wears the cologne."),
@@ -34,9 +34,9 @@ test "a link has the same culprits in the page as in the rules' tests, up to the
   )
 
   tab = open_case_two()
-  tab.visit("/?case={case}")
+  tab.visit("/?case={linked}")
   guess(tab, "Ada Bo Cleo")
-  expect tab.texts(css(".case-number")) == ["Case {case}"] and tab.is_visible(truth)
+  expect tab.texts(css(".case-number")) == ["Case {linked}"] and tab.is_visible(truth)
 }
 
 test "an address with a bad number opens a real case" {
