@@ -1,5 +1,7 @@
 // How the judge acts and what he says. It depends only on what the player already knows, so no
 // wince gives away how many stinkers there are, or whether the cologne was there.
+import ./cast { spelled }
+import ./courts { Court }
 import ./notebook { Sniff }
 import ./smell { Verdict }
 import ./trial { Outcome }
@@ -72,12 +74,12 @@ pub fn giving_out(reaction: Act) -> Act {
   Act { ..reaction, remark: "And that was my last sniff. You will have to guess the rest." }
 }
 
-pub fn between_sniffs(sniffs: [Sniff]) -> Act {
+pub fn between_sniffs(court: Court, sniffs: [Sniff]) -> Act {
   if sniffs.is_empty() {
     return Act {
       mood: :waiting,
       headline: "Name all three.",
-      remark: "Two of the twenty stink. A third wears a cologne so strong that any group they join passes my sniff.",
+      remark: "Two of the {spelled(court.headcount)} stink. A third wears a cologne so strong that any group they join passes my sniff.",
     }
   }
 

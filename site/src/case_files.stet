@@ -23,7 +23,7 @@ pub view CaseFiles(on.close) {
     <ul class="files">
       for file in @files {
         <li>
-          <a href="?case={file.case.number}" on.click={on.close()}>"Case {file.case.number}"</a>
+          <a href={docket.link_to(file.case)} on.click={on.close()}>"Case {file.case.number}"</a>
           <span class="muted">{effort(file)}</span>
           <b class={file.outcome?.name else "open"}>{file.outcome?.name else "open"}</b>
         </li>

@@ -54,3 +54,13 @@ pub fn in_words(items: [Text]) -> Text {
   last = items.last() else return "nobody"
   if items.size == 1 { last } else { "{items[..items.size - 1].join(", ")} and {last}" }
 }
+
+// A court's numbers, as a sentence would have them.
+pub table spelled(number: Int) -> Text {
+  8    => "eight"
+  10   => "ten"
+  11   => "eleven"
+  12   => "twelve"
+  20   => "twenty"
+  else => "{number}"
+}

@@ -49,7 +49,7 @@ pub live theory =
 
 // Nothing that was half done in one case carries over to another.
 task clear_the_court {
-  restart on docket.number
+  restart on docket.case
 
   sniff.stop()
   @booth = Group()

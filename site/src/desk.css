@@ -4,7 +4,6 @@
 .desk :global([role="tabpanel"]) { margin: 0; padding: 10px 0 0; border-radius: 8px }
 
 .nose-meter { display: flex; align-items: center; gap: 8px; margin: 0; font: 700 1.1rem var(--font-heading) }
-.nose-meter svg { width: 144px }
 .nose-meter path { fill: #f2a17e; stroke: var(--ink); stroke-linejoin: round }
 .nose-meter .spent { fill: none; stroke: var(--rule) }
 

@@ -2,6 +2,7 @@
 import widgets/tabs
 import ./charge_bar { ChargeBar }
 import ./court { Mode }
+import ./docket
 import ./lineup { Legend, Lineup }
 import ./sniff_bar { SniffBar }
 
@@ -32,9 +33,11 @@ pub view Desk() {
 }
 
 view NoseMeter(left: Int) {
+  live limit = docket.court.sniff_limit
+
   <p class="nose-meter">
-    <svg viewBox="0 0 {court.notebook.court.sniff_limit * 12} 16" aria-hidden="true">
-      for index in 0..court.notebook.court.sniff_limit {
+    <svg viewBox="0 0 {@limit * 12} 16" width={@limit * 12} aria-hidden="true">
+      for index in 0..@limit {
         <path
           class.spent={index >= left}
           d="M{index * 12 + 8} 1q-1 5-6 9q-2 5 3 4q5 2 6-2q0-2-2-3z"

@@ -2,35 +2,54 @@
 import router
 import storage
 import ./archive { Archive, Move, read_archive }
+import ./courts { Court }
 import ./trial { Case, CaseNumber, last_case_number }
 
 live saved = storage.slot("deodorant-judge.cases", Archive(), from_text: read_archive)
 pub live archive = @saved.value
 
-// The case for an address that doesn't name one.
-var default_number = @archive.case_to_resume(:high)?.number else unplayed_number()
-
+// A link from before there were courts names none.
+live linked_court = Court.from_name(router.query("court") else "") else Court.high
 live linked_number = parse_number(router.query("case") else "")
-pub live number = @linked_number else @default_number
-pub live case = Case { court: :high, number: @number }
+live is_bare = router.query("court") is none and router.query("case") is none
+
+// The case for an address that doesn't name one. The page's own links always do.
+var default_case = case_in(if @is_bare { @archive.latest_court() } else { @linked_court })
+
+pub live case = if @linked_number is some(number) {
+  Case { court: @linked_court, number }
+} else {
+  @default_case
+}
+
+pub live court = @case.court
 pub live file = @archive.file(@case)
 
 task keep_case_in_address {
   run while @linked_number is none
 
-  router.replace("?case={@number}")
+  router.replace(link_to(@case))
 }
+
+pub fn link_to(target: Case) -> Href { "?court={target.court.name}&case={target.number}" }
 
 fn parse_number(text: Str) -> CaseNumber? { CaseNumber.of(try text.to_int()) }
 
-fn unplayed_number() -> CaseNumber {
-  claim not @archive.has(Case { court: :high, number: result })
-    or (every other: CaseNumber { @archive.has(Case { court: :high, number: other }) })
+fn unplayed_case(chosen: Court) -> Case {
+  claim result.court == chosen
+  claim not @archive.has(result)
+    or (every number: CaseNumber { @archive.has(Case { court: chosen, number }) })
 
-  @archive.unplayed_from(:high, 1 + Random.below(last_case_number)).number
+  @archive.unplayed_from(chosen, 1 + Random.below(last_case_number))
 }
 
-pub fn open_new_case() { router.push("?case={unplayed_number()}") }
+fn case_in(chosen: Court) -> Case {
+  claim result.court == chosen
+
+  @archive.case_to_resume(chosen) else unplayed_case(chosen)
+}
+
+pub fn open_new_case() { router.push(link_to(unplayed_case(@court))) }
 
 // The move is made in the newest saved file, so that one from another tab isn't lost.
 pub fn record(move: Move) {

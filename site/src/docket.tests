@@ -2,7 +2,9 @@ import json
 import test_tabs { css, open_tab, wait }
 import ./archive { CaseFile }
 import ./damage { Damage }
-import ./playing { guess, name_culprits, open_case_two, pick, prove_case_two, sniff }
+import ./playing {
+  guess, name_culprits, open_case_two, open_muted, pick, prove_case_two, sitting, sniff,
+}
 
 with test_tabs
 
@@ -13,7 +15,7 @@ test "a reload gives back neither sniffs nor hints, and the front door leads to 
   tab.reload()
   expect tab.is_visible("11 sniffs left") and tab.is_visible("Ask the clerk (2)")
   tab.visit("/")
-  expect tab.address() == "/?case=2" and tab.texts(css("td.left")) == ["342"]
+  expect tab.address() == "/?court=high&case=2" and tab.texts(css("td.left")) == ["342"]
 }
 
 test "a closed case stays closed, and the front door then leads to a new one" {
@@ -22,7 +24,7 @@ test "a closed case stays closed, and the front door then leads to a new one" {
   tab.reload()
   expect tab.texts(css(".stamp")) == ["wrong"]
   tab.visit("/")
-  expect tab.is_visible("12 sniffs left") and tab.address() != "/?case=2"
+  expect tab.is_visible("12 sniffs left") and tab.address() != "/?court=high&case=2"
 }
 
 test "a link has the same culprits in the page as in the rules' tests, up to the last number" {
@@ -41,7 +43,7 @@ test "a link has the same culprits in the page as in the rules' tests, up to the
 
 test "an address with a bad number opens a real case" {
   tab = open_tab("/?case={each("0", "100000", "-4", "soap", "")}")
-  (_, linked) = tab.address().cut('=')
+  (_, linked) = tab.address().cut_last('=')
   expect tab.texts(css(".case-number")) == ["Case {linked else ""}"]
   expect tab.is_visible("12 sniffs left")
 }
@@ -169,4 +171,46 @@ test "later moves keep every file that can be read, and the text of one that can
     CaseFile { number: 2, groups: [[2], [14]] },
   ]
   expect tab.stored(:local, "deodorant-judge.cases.replaced") == damaged
+}
+
+test "an old link and an old save are the High Court's, and the same number elsewhere is new" {
+  tab = open_case_two()
+  tab.store(:local, "deodorant-judge.cases", `{"files":[{"number":2,"groups":[[2]],"advised":[]}]}`)
+  tab.visit("/?court=small&case=2")
+  expect tab.texts(css(".remaining strong, .sniffs-left")) == ["10 sniffs left", "168"]
+  sniff(tab, "Ada")
+  tab.visit(each("/?case=2", "/?court=high&case=2", "/?court=moon&case=2", "/?court=high"))
+  expect sitting(tab) == "High Court, Case 2"
+  expect tab.texts(css(".remaining strong, .sniffs-left")) == ["11 sniffs left", "342"]
+  guess(tab, "Ada Bo Cleo")
+  expect tab.is_visible("Cleo and Otto stink, and Femi wears the cologne.")
+}
+
+test "an address without a good number leads to the open case of the court that it means" {
+  set_time_limit(120s)
+  tab = open_case_two()
+  files = `{"number":3},{"court":"small","number":4},{"court":"county","number":5}`
+  tab.store(:local, "deodorant-judge.cases", `{"files":[` + files + "]}")
+  for (address, expected) in [
+    ("/", "/?court=county&case=5"),
+    ("/?from=a-friend", "/?court=county&case=5"),
+    ("/?court=small", "/?court=small&case=4"),
+    ("/?court=small&case=100000", "/?court=small&case=4"),
+    ("/?case=soap", "/?court=high&case=3"),
+    ("/?court=moon", "/?court=high&case=3"),
+  ] {
+    tab.visit(address)
+    expect tab.address() == expected
+  }
+}
+
+test "a bare address starts in the High Court, and then follows the latest case even if it's closed" {
+  tab = open_muted("/")
+  expect sitting(tab).starts_with("High Court")
+  sniff(tab, "Ada")
+  tab.visit("/?court=small&case=2")
+  guess(tab, "Ada Bo Cleo")
+  tab.visit("/")
+  expect sitting(tab).starts_with("Small Claims") and sitting(tab) != "Small Claims, Case 2"
+  expect tab.is_visible("10 sniffs left")
 }

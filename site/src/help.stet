@@ -1,28 +1,38 @@
 // How to play.
 import widgets/dialog
 import widgets/shortcuts { KeyCaps }
+import ./cast { spelled }
+import ./courts { Court }
 import ./figure { Portrait }
+import ./keys { key_of }
+import ./notebook { Notebook }
 import ./smell { Explanation, Group, Person }
 
-// The examples get their verdicts from the real rule, on this made-up case.
-const pretend = Explanation { first: 6, second: 19, cologne: 11 }
+// The examples get their verdicts from the real rule, on this made-up case. Every court calls
+// these people.
+const pretend = Explanation { first: 6, second: 7, cologne: 4 }
 
-pub view Help(on.close) {
+pub view Help(court: Court, on.close) {
+  live sniffs = "{spelled(court.sniff_limit)} sniffs"
+  live explanations = Notebook(court).remaining.size.with_commas()
+
   <dialog.Dialog aria-label="How to play" class="help" on.close={on.close()}>
     <h2 tabindex="-1" autofocus>"How to play"</h2>
     <p>
-      "Two volunteers' deodorant has failed, and a third wears an overpowering cologne. Send any group into the booth, and the judge says whether it stinks. His nose is good for twelve sniffs."
+      "Of the {spelled(court.headcount)} volunteers in this court, two have a failed deodorant, and a third wears an overpowering cologne. Send any group into the booth, and the judge says whether it stinks. His nose is good for {@sniffs}."
     </p>
     <div class="examples">
       <Example people={[0, 1, 2]} caption="No stinker"/>
       <Example people={[0, 1, 6]} caption="A stinker"/>
-      <Example people={[0, 11, 6]} caption="A stinker and the cologne"/>
+      <Example people={[0, 4, 6]} caption="A stinker and the cologne"/>
     </div>
     <p>
       "So a pass may be a cover-up, but a stink tells you two things: a stinker is inside, and the cologne is not."
     </p>
     <p>
-      "There are 3,420 explanations to start with, and twelve sniffs are only just enough. Overlap your groups so that each sniff cuts what's left about in half."
+      "There are {@explanations} explanations to start with, and {@sniffs} are "
+      if court == :high { "only just enough" } else { "enough, if you spend them well" }
+      ". Overlap your groups so that each sniff cuts what's left about in half."
     </p>
     <p>
       "You get one accusation. If it's right and nothing else fits your sniffs, it's "
@@ -35,7 +45,7 @@ pub view Help(on.close) {
       "Type "
       <KeyCaps keys="a"/>
       " to "
-      <KeyCaps keys="t"/>
+      <KeyCaps keys={key_of(court.headcount - 1)}/>
       " to pick volunteers, then "
       <KeyCaps keys="enter"/>
       " to sniff or accuse. "<KeyCaps keys="backspace"/>" empties the booth."

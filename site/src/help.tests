@@ -1,5 +1,5 @@
 import test_tabs { css }
-import ./playing { open_case_two }
+import ./playing { open_case_two, open_muted }
 
 test "the examples show a pass, a stink and a masked stink" with test_tabs {
   tab = open_case_two()
@@ -10,3 +10,19 @@ test "the examples show a pass, a stink and a masked stink" with test_tabs {
   tab.click("Got it")
   expect tab.count(css("dialog")) == 0
 }
+
+test "the help goes by the court's own numbers" with test_tabs {
+  (court, people, start, last_key) = each(
+    ("small", "eight", "168 explanations to start with, and ten sniffs are enough", "H"),
+    ("county", "twelve", "660 explanations to start with, and eleven sniffs are enough", "L"),
+    ("high", "twenty", "3,420 explanations to start with, and twelve sniffs are only just", "T"),
+  )
+
+  tab = open_muted("/?court={court}")
+  tab.click("How to play")
+  expect tab.has_text(css(".help"), "Of the {people} volunteers")
+    and tab.has_text(css(".help"), start)
+  expect tab.texts(css(".help .shortcut"))[..2] == ["A", last_key]
+}
+
+expect Court.all.all(court => court.can_hear(pretend))

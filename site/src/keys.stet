@@ -2,20 +2,24 @@
 import widgets/shortcuts { Command, Keys, Listener }
 import ./cast { initial_of, name_of }
 import ./court
-import ./smell { Group, Person, everyone }
+import ./docket
+import ./smell { Group, Person }
 
 type Move = pick(Person) | empty_booth
 
 var listener = Listener()
 
 fn commands() -> List<Command<Move>> {
-  everyone().map(command_to_pick)
+  docket.court.volunteers().map(command_to_pick)
     + [Command { id: Move.empty_booth, label: "Empty the booth", keys: "backspace" }]
 }
 
+pub fn key_of(person: Person) -> Keys {
+  Keys.of(initial_of(person).lower_ascii()) else panic("an initial is a letter")
+}
+
 fn command_to_pick(person: Person) -> Command<Move> {
-  keys = Keys.of(initial_of(person).lower_ascii()) else panic("an initial is a letter")
-  Command { id: :pick(person), label: "Pick {name_of(person)}", keys }
+  Command { id: :pick(person), label: "Pick {name_of(person)}", keys: key_of(person) }
 }
 
 pub fn press(event: KeyEvent) {

@@ -1,4 +1,6 @@
-.lineup { display: grid; grid-template-columns: repeat(10, minmax(0, 1fr)); gap: 6px }
+.lineup { --across: 10; display: grid; grid-template-columns: repeat(var(--across), minmax(0, 1fr)); gap: 6px }
+.of-12 { --across: 6 }
+.of-8 { --across: 4 }
 
 .volunteer {
   position: relative;
@@ -42,7 +44,8 @@
 .legend { display: flex; align-items: center; gap: 5px; margin: 0; color: var(--faint-ink); font-size: 0.85rem }
 
 @media (width < 640px) {
-  .lineup { grid-template-columns: repeat(7, minmax(0, 1fr)); gap: 5px 3px }
+  .lineup { gap: 5px 3px }
+  .of-20 { --across: 7 }
   .volunteer { border-width: 1px; border-radius: 8px }
   .volunteer :global(.portrait) { height: 46px }
   .name { font-size: 0.78rem }

@@ -1,12 +1,13 @@
-// The twenty volunteers, as buttons.
+// The court's volunteers, as buttons.
 import ./cast { name_of }
 import ./court
+import ./docket
 import ./figure { Portrait }
-import ./smell { Person, Role, everyone }
+import ./smell { Person, Role }
 
 pub view Lineup() {
-  <div class="lineup" role="group" aria-label="Volunteers">
-    for person in everyone() { <Card person={person}/> }
+  <div class="lineup of-{docket.court.headcount}" role="group" aria-label="Volunteers">
+    for person in docket.court.volunteers() { <Card person={person}/> }
   </div>
 }
 

@@ -11,7 +11,10 @@ pub view Masthead() {
 
   <header class="masthead">
     <h1>"The Deodorant Judge"</h1>
-    <p class="case-number">"Case {docket.number}"</p>
+    <div class="sitting">
+      <p class="court-name">{docket.court.title}</p>
+      <p class="case-number">"Case {docket.case.number}"</p>
+    </div>
     <nav>
       <button class="ghost" on.click={@shows_help = true}>
         <Icon name={icons.book_open}/><span>"How to play"</span>
@@ -27,6 +30,8 @@ pub view Masthead() {
       </button>
     </nav>
   </header>
-  if @shows_help { <Help on.close={@shows_help = false}/> }
+  if @shows_help {
+    <Help court={docket.court} on.close={@shows_help = false}/>
+  }
   if @shows_files { <CaseFiles on.close={@shows_files = false}/> }
 }

@@ -1,13 +1,23 @@
 // Steps that the page tests share.
-import test_tabs { BrowserTab, open_tab, wait }
+import test_tabs { BrowserTab, css, open_tab, wait }
 
-// In case 2, Cleo and Otto are the stinkers, and Femi wears the cologne.
 // The sound is turned off, since a test that plays any has to move to Chromium, which is slower.
-pub fn open_case_two(browser: Str = "tab") -> BrowserTab {
-  tab = open_tab("/?case=2", browser: browser)
+pub fn open_muted(address: Str, browser: Str = "tab") -> BrowserTab {
+  tab = open_tab(address, browser: browser)
   if tab.is_visible("Mute") { tab.click("Mute") }
   tab
 }
+
+// In the High Court's case 2, Cleo and Otto are the stinkers, and Femi wears the cologne.
+pub fn open_case_two(browser: Str = "tab") -> BrowserTab {
+  open_muted("/?case=2", browser: browser)
+}
+
+// In this one, Cleo and Edie are the stinkers, and Femi wears the cologne.
+pub const small_case = "/?court=small&case=195"
+
+// The court and the case, as the masthead names them.
+pub fn sitting(tab: BrowserTab) -> Text { tab.texts(css(".court-name, .case-number")).join(", ") }
 
 pub fn pick(tab: BrowserTab, names: Str) {
   for name in names.words() { tab.click(name) }

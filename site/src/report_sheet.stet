@@ -28,7 +28,7 @@ pub view ReportSheet(report: Report) {
     <div class="reasons">
       for sentence in reasoning(court.notebook, report) { <p>{sentence}</p> }
       if masking(court.notebook, report.truth) is some(sentence) { <p>{sentence}</p> }
-      <p class="muted">{par(court.notebook.court, report.truth)}</p>
+      <p class="muted">{par(docket.court, report.truth)}</p>
     </div>
     <div class="action-bar">
       <ShareButton outcome={report.outcome}/>

@@ -3,6 +3,7 @@ import ./acting
 import ./booth { Occupant }
 import ./charge { Charge, Seat }
 import ./court
+import ./docket
 import ./smell { Group }
 
 pub live act = if court.report is some(report) {
@@ -21,7 +22,7 @@ pub live act = if court.report is some(report) {
 } else if court.mode == :accusing {
   acting.awaiting_names(court.is_nose_spent)
 } else {
-  acting.between_sniffs(court.notebook.sniffs)
+  acting.between_sniffs(docket.court, court.notebook.sniffs)
 }
 
 // A group stays in the booth to hear its verdict.

@@ -21,9 +21,9 @@ table emoji(verdict: Verdict) -> Str {
 
 fn copy_result(outcome: Outcome) {
   lines = [
-    "The Deodorant Judge, case {docket.number}: {outcome.name} ({effort(docket.file.summary())})",
+    "The Deodorant Judge, {docket.court.title}, case {docket.case.number}: {outcome.name} ({effort(docket.file.summary())})",
     court.notebook.sniffs.map(sniff => emoji(sniff.verdict)).join(""),
-    window.location.href,
+    "{window.origin}{window.location.pathname}{docket.link_to(docket.case)}",
   ]
 
   if await Clipboard.write(lines.join("\n")) {

@@ -1,8 +1,9 @@
 // The notebook's grid, with a row for each sniff and a column for each volunteer.
 import ./cast { initial_of, name_of, names_of }
 import ./court
+import ./docket
 import ./notebook { Sniff }
-import ./smell { Group, Person, Role, everyone }
+import ./smell { Group, Person, Role }
 
 // The columns that are lit up are the player's theory, or the truth once it's known.
 live featured = if court.report is some(report) { some(report.truth) } else { court.theory }
@@ -16,7 +17,7 @@ pub view SniffGrid() {
   <table class="sniff-grid" aria-label="Sniffs">
     <colgroup>
       <col/>
-      for person in everyone() {
+      for person in docket.court.volunteers() {
         <col
           class.stinker={is_featured(person, :stinker)}
           class.cologne={is_featured(person, :cologne)}
@@ -26,7 +27,7 @@ pub view SniffGrid() {
     <thead>
       <tr>
         <th class="position"><span class="sr-only">"Sniff number"</span></th>
-        for person in everyone() {
+        for person in docket.court.volunteers() {
           <th class.cleared={@cleared.has(person)} abbr={name_of(person)}>{initial_of(person)}</th>
         }
         <th class="verdict">"Smell"</th>
@@ -34,7 +35,7 @@ pub view SniffGrid() {
       </tr>
     </thead>
     <tbody>
-      for position in 0..court.notebook.court.sniff_limit {
+      for position in 0..docket.court.sniff_limit {
         if court.notebook.sniffs.get(position) is some(sniff) {
           <SniffRow
             position={position}
@@ -80,7 +81,7 @@ view SniffRow(position: Int, sniff: Sniff, left: Size, cleared: Group) {
 }
 
 view Cells(group: Group, cleared: Group) {
-  for person in everyone() {
+  for person in docket.court.volunteers() {
     <td class="cell" class.cleared={cleared.has(person)}>
       if group.has(person) { <span class="member">{initial_of(person)}</span> }
     </td>

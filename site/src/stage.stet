@@ -2,6 +2,7 @@
 import ./booth { Booth }
 import ./cast { names_of }
 import ./court
+import ./docket
 import ./judge { Judge }
 import ./scene
 import ./smell { Verdict }
@@ -24,7 +25,10 @@ pub view Stage() {
       is_sniffing={court.is_sniffing}
     />
     <g transform="translate(655 120)">
-      <Judge mood={scene.act.mood} soreness={F64(court.notebook.sniffs.size) / F64(court.notebook.court.sniff_limit)}/>
+      <Judge
+        mood={scene.act.mood}
+        soreness={F64(court.notebook.sniffs.size) / F64(docket.court.sniff_limit)}
+      />
     </g>
     <Bench is_wilted={@verdict == some(:stinks)}/>
     if @verdict is some(verdict) { <Air verdict={verdict}/> }

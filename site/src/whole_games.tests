@@ -132,6 +132,6 @@ test "the page agrees with a plain model, from the first sniff to the report" {
   expect tab.has_text(css(".reasons"), "hid a stinker") == verdicts.has("masked")
   tab.click("Challenge a friend")
   expect (tab.copied() else "").starts_with(
-    "The Deodorant Judge, case 2: {outcome} ({verdicts.size} sniffs, 0 hints)"
+    "The Deodorant Judge, High Court, case 2: {outcome} ({verdicts.size} sniffs, 0 hints)"
   )
 }

@@ -18,7 +18,8 @@ pub fn assessment(notebook: Notebook, theory: Explanation) -> Text {
   // Proof is promised exactly when there is proof, and a guess is given its true odds.
   claim (result == "No other explanation fits. You have proof.")
     == is_only_fit(theory, notebook.court, notebook.sniffs)
-  claim if fits(theory, notebook.court, notebook.sniffs) and not is_only_fit(theory, notebook.court, notebook.sniffs) {
+  claim if fits(theory, notebook.court, notebook.sniffs)
+      and not is_only_fit(theory, notebook.court, notebook.sniffs) {
     result
       == "That fits the notebook, but it's a 1 in {notebook.remaining.size.with_commas()} guess."
   }
