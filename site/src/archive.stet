@@ -1,5 +1,6 @@
 // What's saved between visits. A file holds the player's moves and no verdicts. Those are worked
 // out afresh, so nothing that's saved can make the notebook or the report lie.
+import fields
 import json { Json }
 import ./courts { Court }
 import ./notebook { Sniff, fits, is_proved_by }
@@ -263,6 +264,27 @@ pub fn Archive.summaries(self) -> List<Summary> {
   }
 
   rows.reversed()
+}
+
+// How many of a court's cases ended in each way.
+pub data Tally { court: Court, proved: Size, lucky: Size, wrong: Size }
+
+pub Tally is fields.Fields
+
+pub fn tally(rows: [Summary], court: Court) -> Tally {
+  spec own = rows.filter(row => row.case.court == court)
+  claim result.court == court
+  claim result.proved == own.count(row => row.outcome == some(:proved))
+  claim result.lucky == own.count(row => row.outcome == some(:lucky))
+  claim result.wrong == own.count(row => row.outcome == some(:wrong))
+
+  outcomes = rows.filter(row => row.case.court == court).map(row => row.outcome)
+  Tally {
+    court,
+    proved: outcomes.count(it => it == some(:proved)),
+    lucky: outcomes.count(it => it == some(:lucky)),
+    wrong: outcomes.count(it => it == some(:wrong)),
+  }
 }
 
 // The court that a bare address leads to.

@@ -1,7 +1,13 @@
-.tally { display: flex; margin: 12px 0; text-align: center }
-.tally div { display: flex; flex: 1; flex-direction: column-reverse }
-.tally dt { color: inherit; font-weight: 700; text-transform: uppercase }
-.tally dd { margin: 0; font: 700 2.6rem/1.1 var(--font-heading) }
+.tally { margin-block: 12px }
+.tally :global(:is(table, th, td)) { background: none }
+.tally :global(th) { text-transform: capitalize }
+.tally b { font: 700 1.25rem/1 var(--font-heading) }
 
-.files { max-height: 40vh; margin: 0; padding: 0; overflow-y: auto; list-style: none }
-.files li { display: grid; grid-template-columns: 6.5rem 1fr auto; margin: 0; padding: 9px 4px; border-top: 1px solid var(--rule) }
+.files { max-height: 32vh; margin: 0; padding: 0; overflow-y: auto; list-style: none }
+.files li { display: grid; grid-template-columns: 1fr auto 3.2rem; gap: 0 10px; margin: 0; padding: 9px 4px; border-top: 1px solid var(--rule) }
+.files b { text-align: right }
+
+@media (width < 640px) {
+  .files li { grid-template-columns: 1fr auto }
+  .files .muted { order: 1 }
+}

@@ -1,6 +1,8 @@
 // The player's record, and a way back to any case.
+import extra/data_table
 import widgets/dialog
-import ./archive { Summary }
+import ./archive { Summary, tally }
+import ./courts { Court }
 import ./docket
 import ./trial { Outcome }
 
@@ -9,21 +11,16 @@ pub view CaseFiles(on.close) {
 
   <dialog.Dialog aria-label="Case files" on.close={on.close()}>
     <h2>"Case files"</h2>
-    <dl class="tally">
-      for outcome in Outcome.all {
-        <div class={outcome.name}>
-          <dt>{outcome.name}</dt>
-          <dd>{@files.count(file => file.outcome == some(outcome))}</dd>
-        </div>
-      }
-    </dl>
+    <Tallies files={@files}/>
     if @files.is_empty() {
       <p>"Nothing is on file yet. A case is filed at its first sniff."</p>
     }
     <ul class="files">
       for file in @files {
         <li>
-          <a href={docket.link_to(file.case)} on.click={on.close()}>"Case {file.case.number}"</a>
+          <a href={docket.link_to(file.case)} on.click={on.close()}>
+            "{file.case.court.title}, case {file.case.number}"
+          </a>
           <span class="muted">{effort(file)}</span>
           <b class={file.outcome?.name else "open"}>{file.outcome?.name else "open"}</b>
         </li>
@@ -42,6 +39,24 @@ pub view CaseFiles(on.close) {
       </button>
     </footer>
   </dialog.Dialog>
+}
+
+view Tallies(files: [Summary]) {
+  live columns = [data_table.column("court", "Court", sortable: false)]
+    + Outcome.all.map(it => data_table.column(it.name, it.name, sortable: false, numeric: true))
+
+  live tallies =
+    data_table.table(Court.all.map(court => tally(files, court)), row => row.court.name, @columns)
+
+  <data_table.Table table={@tallies} label="Outcomes in each court" cards={false} class="tally">
+    view cell(row, field) {
+      if Outcome.from_name(field) is some(outcome) {
+        <b class={outcome.name}>{@tallies.cell_text(row, field)}</b>
+      } else {
+        {row.court.title}
+      }
+    }
+  </data_table.Table>
 }
 
 pub fn effort(file: Summary) -> Text {

@@ -1,12 +1,12 @@
 import test_tabs { css }
-import ./playing { guess, open_case_two, prove_case_two, sniff }
+import ./playing { guess, open_case_two, prove_case_two, sitting, sniff, tally_of }
 
 with test_tabs
 
 test "with nothing on file, the list says so" {
   tab = open_case_two()
   tab.click("Case files")
-  expect tab.texts(css(".tally dd")) == ["0", "0", "0"]
+  expect tab.texts(css(".tally b")) == List.filled(3 * Court.all.size, "0")
   expect tab.is_visible("Nothing is on file yet. A case is filed at its first sniff.")
 }
 
@@ -26,11 +26,11 @@ test "the files count each outcome, and lead back to a case that was left open" 
   tab.click("Start a new case")
   expect tab.is_visible("12 sniffs left")
   tab.click("Case files")
-  expect tab.texts(css(".tally dt")) == ["proved", "lucky", "wrong"]
-  expect tab.texts(css(".tally dd")) == ["1", "0", "2"]
+  expect tab.texts(css(".tally th")) == ["Court", "proved", "lucky", "wrong"]
+  expect tally_of(tab, "High Court") == ["1", "0", "2"]
   expect tab.texts(css(".files b")) == ["open", "wrong", "wrong", "proved"]
   expect tab.texts(css(".files .muted")).first() == "1 sniff, 1 hint"
-  tab.click("Case 4")
+  tab.click("High Court, case 4")
   expect tab.is_visible("11 sniffs left") and tab.count(css("dialog")) == 0
 }
 
@@ -59,6 +59,24 @@ test "the list says what each case's report says, whatever the save says" {
   tab.click("Case files")
   expect tab.texts(css(".files b")) == [outcome]
   expect tab.texts(css(".files .muted")) == ["{effort}, 0 hints"]
-  expect tab.texts(css(".tally dd"))
+  expect tally_of(tab, "High Court")
     == Outcome.all.map(it => "{if it.name == outcome { 1 } else { 0 }}")
+}
+
+test "each case is listed and tallied under its own court, and a new case stays in the court" {
+  set_time_limit(120s)
+  tab = open_case_two()
+  guess(tab, "Cleo Otto Femi")
+  tab.visit("/?court=county&case=2")
+  guess(tab, "Ada Bo Dev")
+  tab.click("Case files")
+  tab.click("Start a new case")
+  expect sitting(tab).starts_with("County Court") and tab.is_visible("11 sniffs left")
+  tab.click("Case files")
+  expect tab.texts(css(".files a")) == ["County Court, case 2", "High Court, case 2"]
+  expect tally_of(tab, "Small Claims") == ["0", "0", "0"]
+  expect tally_of(tab, "County Court") == ["0", "0", "1"]
+  expect tally_of(tab, "High Court") == ["0", "1", "0"]
+  tab.click("County Court, case 2")
+  expect sitting(tab) == "County Court, Case 2" and tab.texts(css(".stamp")) == ["wrong"]
 }

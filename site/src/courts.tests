@@ -1,6 +1,6 @@
 import test_tabs { css, wait }
 import ./cast { name_of }
-import ./playing { open_muted, pick, sitting, small_case, sniff }
+import ./playing { open_muted, pick, sitting, small_case, sniff, tally_of }
 
 fn roll_call(court: Court) -> (Int, Text?) {
   (court.volunteers().size, court.volunteers().last().map(name_of))
@@ -41,6 +41,9 @@ test "a Small Claims case is proved, shared and followed by another" with test_t
   wait(1s)
   tab.click("Next case")
   expect sitting(tab).starts_with("Small Claims") and tab.is_visible("10 sniffs left")
+  tab.click("Case files")
+  expect tally_of(tab, "Small Claims") == ["1", "0", "0"]
+  expect tab.texts(css(".tally b")).count(it => it != "0") == 1
 }
 
 test "the County Court has no twelfth sniff, even from a second tab" with test_tabs {

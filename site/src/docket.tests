@@ -126,7 +126,7 @@ test "a move keeps a thousand other cases, and one from another tab" {
   one.reload()
   one.click("Case files")
   expect one.texts(css(".files a")).sorted()
-    == (numbers + [2, 3]).map(number => "Case {number}").sorted()
+    == (numbers + [2, 3]).map(number => "High Court, case {number}").sorted()
 }
 
 test "the game can be played when nothing can be saved" {

@@ -19,6 +19,13 @@ pub const small_case = "/?court=small&case=195"
 // The court and the case, as the masthead names them.
 pub fn sitting(tab: BrowserTab) -> Text { tab.texts(css(".court-name, .case-number")).join(", ") }
 
+// A court's row in Case files: how many of its cases were proved, lucky and wrong.
+pub fn tally_of(tab: BrowserTab, court: Str) -> List<Text> {
+  cells = tab.texts(css(".tally td"))
+  at = cells.find_where(cell => cell == court) else panic("every court has a row")
+  cells[at + 1..at + 4]
+}
+
 pub fn pick(tab: BrowserTab, names: Str) {
   for name in names.words() { tab.click(name) }
 }
