@@ -49,6 +49,8 @@ fn case_in(chosen: Court) -> Case {
   @archive.case_to_resume(chosen) else unplayed_case(chosen)
 }
 
+pub fn choose(chosen: Court) { router.push(link_to(case_in(chosen))) }
+
 pub fn open_new_case() { router.push(link_to(unplayed_case(@court))) }
 
 // The move is made in the newest saved file, so that one from another tab isn't lost.

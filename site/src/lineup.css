@@ -1,6 +1,6 @@
 .lineup { --across: 10; display: grid; grid-template-columns: repeat(var(--across), minmax(0, 1fr)); gap: 6px }
 .of-12 { --across: 6 }
-.of-8 { --across: 4 }
+.of-8 { --across: 8 }
 
 .volunteer {
   position: relative;
@@ -45,6 +45,7 @@
 
 @media (width < 640px) {
   .lineup { gap: 5px 3px }
+  .of-8 { --across: 4 }
   .of-20 { --across: 7 }
   .volunteer { border-width: 1px; border-radius: 8px }
   .volunteer :global(.portrait) { height: 46px }

@@ -1,18 +1,27 @@
 // The title, and the buttons that are always there.
 import icons { Icon }
 import ./case_files { CaseFiles }
+import ./court_list { CourtList }
 import ./docket
 import ./help { Help }
 import ./sound
 
 pub view Masthead() {
+  var shows_courts = false
   var shows_help = false
   var shows_files = false
 
   <header class="masthead">
     <h1>"The Deodorant Judge"</h1>
     <div class="sitting">
-      <p class="court-name">{docket.court.title}</p>
+      <button
+        class="ghost court-name"
+        aria-label="{docket.court.title}. Choose another court"
+        data-tip="Choose another court"
+        on.click={@shows_courts = true}
+      >
+        {docket.court.title}<Icon name={icons.chevron_down}/>
+      </button>
       <p class="case-number">"Case {docket.case.number}"</p>
     </div>
     <nav>
@@ -30,6 +39,7 @@ pub view Masthead() {
       </button>
     </nav>
   </header>
+  if @shows_courts { <CourtList on.close={@shows_courts = false}/> }
   if @shows_help {
     <Help court={docket.court} on.close={@shows_help = false}/>
   }
