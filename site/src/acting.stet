@@ -70,8 +70,10 @@ pub fn settling(reaction: Act) -> Act {
   Act { ..reaction, remark: "And that settles it! One explanation is left. Name the culprits." }
 }
 
-pub fn giving_out(reaction: Act) -> Act {
-  Act { ..reaction, remark: "And that was my last sniff. You will have to guess the rest." }
+// To speak of guessing in an unaided court would say that there's no proof.
+pub fn giving_out(court: Court, reaction: Act) -> Act {
+  advice = if court.is_aided { "You will have to guess the rest." } else { "Name the culprits." }
+  Act { ..reaction, remark: "And that was my last sniff. {advice}" }
 }
 
 pub fn between_sniffs(court: Court, sniffs: [Sniff]) -> Act {

@@ -29,7 +29,11 @@ view Page() {
     <main>
       <div class="courtroom sheet">
         <Stage/>
-        if court.report is some(report) { <ReportSheet report={report}/> } else { <Desk/> }
+        if court.report is some(report) and court.notebook is some(notebook) {
+          <ReportSheet report={report} notebook={notebook}/>
+        } else {
+          <Desk/>
+        }
       </div>
       <NotebookPage/>
     </main>

@@ -135,14 +135,19 @@ pub fn CaseFile.hints_left(self) -> Int {
 
 // To hear the same advice again is free.
 pub fn CaseFile.can_take_hint(self) -> Bool {
-  claim result == (@accusation is none and (@advised.has(@groups.size) or @advised.size < 3))
+  claim result
+    == (@court != :night
+      and @accusation is none
+      and (@advised.has(@groups.size) or @advised.size < 3))
 
-  @accusation is none and (@advised.has(@groups.size) or @hints_left() > 0)
+  @court.is_aided and @accusation is none and (@advised.has(@groups.size) or @hints_left() > 0)
 }
 
 fn CaseFile.take_hint(edit self) {
-  spec is_charged =
-    old @accusation is none and old @advised.size < 3 and not (old @advised).has(old @groups.size)
+  spec is_charged = old @court != :night
+    and old @accusation is none
+    and old @advised.size < 3
+    and not (old @advised).has(old @groups.size)
   claim identical(self, CaseFile { ..old self, advised: @advised })
   claim @advised == if is_charged { old @advised + [@groups.size] } else { old @advised }
 
@@ -172,6 +177,9 @@ fn CaseFile.after(self, move: Move) -> CaseFile {
   // No move charges for a fourth hint, for two at once, or for the same one again.
   claim result.advised.size <= max(@advised.size, 3)
   claim result.advised.size <= @advised.size + (if @advised.has(@groups.size) { 0 } else { 1 })
+
+  // The Night Court has no clerk to ask.
+  claim if @court == :night { result.advised == @advised }
 
   var file = copy self
   match move {

@@ -103,3 +103,10 @@ test "a closed case isn't charged for a hint" {
   archive.update(high(9), :hint)
   expect archive.file(high(9)).summary().hints == 0
 }
+
+test "the Night Court has no hints" {
+  case = Case { court: :night, number: 9 }
+  var archive = Archive()
+  archive.update(case, :hint)
+  expect archive.file(case).advised.is_empty() and not archive.file(case).can_take_hint()
+}

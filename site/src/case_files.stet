@@ -60,5 +60,6 @@ view Tallies(files: [Summary]) {
 }
 
 pub fn effort(file: Summary) -> Text {
-  "{file.sniffs.with_noun("sniff", "sniffs")}, {file.hints.with_noun("hint", "hints")}"
+  hints = if file.case.court.is_aided { file.hints.with_noun("hint", "hints") } else { "unaided" }
+  "{file.sniffs.with_noun("sniff", "sniffs")}, {hints}"
 }

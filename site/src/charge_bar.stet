@@ -20,7 +20,11 @@ pub view ChargeBar() {
     </button>
     <p class="assessment" role="status">
       if court.theory is some(theory) {
-        {assessment(court.notebook, theory)}
+        if court.notebook is some(notebook) {
+          {assessment(notebook, theory)}
+        } else {
+          "Accuse them when you're ready."
+        }
       } else {
         "Pick the {court.charge.open_seat.label.lower_ascii()} from the volunteers."
       }
@@ -43,22 +47,26 @@ view SeatButton(seat: Seat) {
   </button>
 }
 
-// An accusation is final, so anything short of proof gets a second thought.
+// An accusation is final, so anything that isn't known to be proof gets a second thought.
 action accuse() {
   skip if running
 
   theory = court.theory else return
-  if not court.notebook.proves(theory) {
-    detail = "{assessment(court.notebook, theory)} You get only one accusation."
-    if not await dialog.confirm(
+  is_sure = match court.notebook {
+    some(notebook) if notebook.proves(theory) => true
+    some(notebook) => await dialog.confirm(
       "Accuse without proof?",
-      detail: detail,
+      detail: "{assessment(notebook, theory)} You get only one accusation.",
       accept: "Accuse anyway",
       decline: "Not yet",
-    ) {
-      return
-    }
+    )
+    none => await dialog.confirm(
+      "Is that your final answer?",
+      detail: "You get only one accusation.",
+      accept: "Accuse them",
+      decline: "Not yet",
+    )
   }
 
-  court.accuse(theory)
+  if is_sure { court.accuse(theory) }
 }

@@ -21,11 +21,15 @@ var chosen_mode = Mode.testing
 // The group that was just sent in. The judge reacts to it until the player moves on.
 var sent_in: Group? = none
 
-pub live trial = docket.file.replay()
-pub live notebook = @trial.notebook
+// The trial is private, so the views learn what the sniffs imply only from `notebook`. That's none
+// while the player has to do the deducing, and then the case never counts as solved.
+live trial = docket.file.replay()
+pub live notebook = @trial.full_notebook()
+pub live sniffs = @trial.notebook.sniffs
+pub live sniffs_left = @trial.sniffs_left()
 pub live report = @trial.report()
-pub live is_nose_spent = @trial.sniffs_left() == 0
-pub live is_solved = @notebook.is_solved()
+pub live is_nose_spent = @sniffs_left == 0
+pub live is_solved = @notebook?.is_solved() else false
 pub live mode: Mode = if @is_nose_spent { :accusing } else { @chosen_mode }
 pub live is_sniffing = sniff.running
 pub live is_locked = @is_sniffing or @report is not none
@@ -35,7 +39,7 @@ pub live can_sniff = @can_fill_booth and @mode == :testing and not @booth.is_emp
 pub live can_ask_clerk = @can_fill_booth and not @is_solved and docket.file.can_take_hint()
 
 // The last sniff may be another tab's, and then its verdict isn't this group's to hear.
-live last_sniff = @notebook.sniffs.last()
+live last_sniff = @sniffs.last()
 
 pub live reaction = if @report is none and @last_sniff?.group == @sent_in {
   @last_sniff
@@ -81,7 +85,7 @@ pub fn fill_booth(group: Group) {
 
 pub fn ask_clerk() {
   if not @can_ask_clerk { return }
-  group = clerk.suggestion(@notebook) else return
+  group = clerk.suggestion(@notebook else return) else return
   docket.record(:hint)
   fill_booth(group)
 }

@@ -7,6 +7,7 @@ table whom_it_suits(court: Court) -> Str {
   :small  => "For newcomers. There are sniffs to spare, so you can learn as you go."
   :county => "For players who know the ropes. There's a little room for error."
   :high   => "For the meticulous. Every sniff has to count."
+  :night  => "For those who want no help. The clerk has gone home, and you do the deducing."
 }
 
 pub view CourtList(on.close) {

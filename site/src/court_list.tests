@@ -11,7 +11,8 @@ fn choose(tab: BrowserTab, title: Str) {
 test "every court is offered with a line on whom it suits, and the present one is marked" {
   tab = open_case_two()
   tab.click("High Court. Choose another court")
-  expect tab.texts(css(".courts strong")) == ["Small Claims", "County Court", "High Court"]
+  expect tab.texts(css(".courts strong"))
+    == ["Small Claims", "County Court", "High Court", "Night Court"]
   expect tab.texts(css(".courts small"))[0] == "8 volunteers, 10 sniffs"
   expect tab.texts(css(".courts span")).all(line => line.starts_with("For "))
   expect tab.texts(css(".courts [aria-current=true] strong")) == ["High Court"]

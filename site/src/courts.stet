@@ -2,11 +2,13 @@
 import json { Json }
 import ./smell { Explanation, Group, Person, everyone }
 
+// An aided court has a clerk, and a notebook that does the deducing.
 // Each court draws its culprits from its own stream of random numbers, which must never change.
-pub table Court | title: Str     | headcount: Size | sniff_limit: Size | stream: Int {
-  small         | "Small Claims" | 8               | 10                | 1
-  county        | "County Court" | 12              | 11                | 2
-  high          | "High Court"   | 20              | 12                | 0
+pub table Court | title: Str     | headcount: Size | sniff_limit: Size | is_aided: Bool | stream: Int {
+  small         | "Small Claims" | 8               | 10                | true           | 1
+  county        | "County Court" | 12              | 11                | true           | 2
+  high          | "High Court"   | 20              | 12                | true           | 0
+  night         | "Night Court"  | 12              | 11                | false          | 3
 }
 
 pub Court is Json

@@ -9,6 +9,7 @@ fn roll_call(court: Court) -> (Int, Text?) {
 expect roll_call(:small) == (8, some("Hana"))
 expect roll_call(:county) == (12, some("Lola"))
 expect roll_call(:high) == (20, some("Tariq"))
+expect roll_call(:night) == (12, some("Lola"))
 
 test "a Small Claims case starts with eight volunteers, and the others' keys do nothing"
     with test_tabs {

@@ -19,8 +19,8 @@ pub view Desk() {
       >
         view label(mode) { {mode.label} }
       </tabs.Tabs>
-      <Legend/>
-      <NoseMeter left={court.trial.sniffs_left()}/>
+      if docket.court.is_aided { <Legend/> }
+      <NoseMeter left={court.sniffs_left}/>
     </div>
     <tabs.Panel id="mode">
       <Lineup/>

@@ -34,6 +34,11 @@ pub view Help(court: Court, on.close) {
       if court == :high { "only just enough" } else { "enough, if you spend them well" }
       ". Overlap your groups so that each sniff cuts what's left about in half."
     </p>
+    if not court.is_aided {
+      <p>
+        "The clerk has gone home. Until you accuse, the notebook has only the groups and their verdicts, and nothing tells you whether you have proof."
+      </p>
+    }
     <p>
       "You get one accusation. If it's right and nothing else fits your sniffs, it's "
       <b class="proved">"proved"</b>

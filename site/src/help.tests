@@ -15,6 +15,7 @@ test "the help goes by the court's own numbers" with test_tabs {
   (court, people, start, last_key) = each(
     ("small", "eight", "168 explanations to start with, and ten sniffs are enough", "H"),
     ("county", "twelve", "660 explanations to start with, and eleven sniffs are enough", "L"),
+    ("night", "twelve", "660 explanations to start with, and eleven sniffs are enough", "L"),
     ("high", "twenty", "3,420 explanations to start with, and twelve sniffs are only just", "T"),
   )
 

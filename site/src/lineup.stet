@@ -12,7 +12,7 @@ pub view Lineup() {
 }
 
 view Card(person: Person) {
-  live standing = court.notebook.standing(person)
+  live standing = court.notebook?.standing(person)
   live charged_as = if court.mode == :accusing { court.charge.seat_of(person)?.role } else { none }
   live is_picked = @charged_as is not none or (court.mode == :testing and court.booth.has(person))
 
@@ -20,31 +20,33 @@ view Card(person: Person) {
     class="plain volunteer"
     class.stinker={@charged_as == some(:stinker)}
     class.cologne={@charged_as == some(:cologne)}
-    class.cleared={@standing == :cleared}
+    class.cleared={@standing is some(:cleared)}
     aria-label={name_of(person)}
-    aria-describedby="notes-on-{person}"
+    aria-describedby={if @standing is not none { "notes-on-{person}" }}
     aria-pressed={@is_picked}
     disabled={court.is_locked}
     on.click={court.pick(person)}
   >
     <Portrait person={person}/>
     <span class="name">{name_of(person)}</span>
-    <span class="notes" id="notes-on-{person}">
-      match @standing {
-        :cleared => <span class="finding passes">"Cleared"</span>
-        :exposed(role) => <span class="finding {role.name}">{role.label}</span>
-        :suspected => for role in Role.all { <Odds person={person} role={role}/> }
-      }
-    </span>
+    if @standing is some(standing) {
+      <span class="notes" id="notes-on-{person}">
+        match standing {
+          :cleared => <span class="finding passes">"Cleared"</span>
+          :exposed(role) => <span class="finding {role.name}">{role.label}</span>
+          :suspected => for role in Role.all { <Odds person={person} role={role}/> }
+        }
+      </span>
+    }
   </button>
 }
 
 view Odds(person: Person, role: Role) {
-  live odds = court.notebook.odds(person, role)
+  odds = court.notebook?.odds(person, role) else return
 
-  <span class="odds {role.name}" class.ruled-out={@odds == 0} style.--odds="{@odds}%">
+  <span class="odds {role.name}" class.ruled-out={odds == 0} style.--odds="{odds}%">
     <span class="sr-only">"{role.label} "</span>
-    if @odds == 0 { "no" } else { "{@odds}%" }
+    if odds == 0 { "no" } else { "{odds}%" }
   </span>
 }
 

@@ -1,51 +1,60 @@
 // The notebook as the player sees it.
 import ./cast { name_of, names_of }
 import ./court
-import ./notebook { Standing }
+import ./notebook { Notebook }
+import ./smell { Explanation, Person }
 import ./sniff_grid { SniffGrid }
 import ./wording { describe }
 
 const longest_shortlist = 6
 
 pub view NotebookPage() {
-  live count = court.notebook.remaining.size
-
   <section class="notebook sheet" aria-label="Notebook">
     <header>
       <h2>"Notebook"</h2>
-      <p class="remaining">
-        <strong>{@count.with_commas()}</strong>
-        if @count == 1 { " explanation left" } else { " explanations left" }
-      </p>
+      if court.notebook?.remaining.size is some(count) {
+        <p class="remaining">
+          <strong>{count.with_commas()}</strong>
+          if count == 1 { " explanation left" } else { " explanations left" }
+        </p>
+      }
     </header>
     <SniffGrid/>
-    <dl class="findings">
-      <Finding label="Cleared" tone="passes" standing={:cleared}/>
-      <Finding label="Stinkers" tone="stinker" standing={:exposed(:stinker)}/>
-      <Finding label="Cologne" tone="cologne" standing={:exposed(:cologne)}/>
-    </dl>
-    if @count <= longest_shortlist {
-      <Shortlist/>
+    if court.notebook is some(notebook) {
+      <Deductions notebook={notebook}/>
     } else {
       <p class="footnote">
-        "An explanation is two stinkers and a cologne wearer that fit every sniff. Someone is cleared only when no explanation names them. Get down to one, and you have proof."
+        "The clerk has gone home, so the deducing is up to you. The rest of the notebook appears once you've made your accusation."
       </p>
     }
   </section>
 }
 
-view Finding(label: Str, tone: Literal, standing: Standing) {
-  live people = court.notebook.people_who_are(standing)
+view Deductions(notebook: Notebook) {
+  <dl class="findings">
+    <Finding label="Cleared" tone="passes" people={notebook.people_who_are(:cleared)}/>
+    <Finding label="Stinkers" tone="stinker" people={notebook.people_who_are(:exposed(:stinker))}/>
+    <Finding label="Cologne" tone="cologne" people={notebook.people_who_are(:exposed(:cologne))}/>
+  </dl>
+  if notebook.remaining.size <= longest_shortlist {
+    <Shortlist explanations={notebook.remaining}/>
+  } else {
+    <p class="footnote">
+      "An explanation is two stinkers and a cologne wearer that fit every sniff. Someone is cleared only when no explanation names them. Get down to one, and you have proof."
+    </p>
+  }
+}
 
+view Finding(label: Str, tone: Literal, people: [Person]) {
   <dt class="tag {tone}">{label}</dt>
-  <dd class.muted={@people.is_empty()}>
-    if @people.is_empty() { "nobody for certain" } else { {names_of(@people)} }
+  <dd class.muted={people.is_empty()}>
+    if people.is_empty() { "nobody for certain" } else { {names_of(people)} }
   </dd>
 }
 
-view Shortlist() {
+view Shortlist(explanations: [Explanation]) {
   <ul class="shortlist" aria-label="Explanations left">
-    for position, explanation in court.notebook.remaining key position {
+    for position, explanation in explanations key position {
       <li>
         <button
           aria-label={describe(explanation)}

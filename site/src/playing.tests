@@ -13,8 +13,9 @@ pub fn open_case_two(browser: Str = "tab") -> BrowserTab {
   open_muted("/?case=2", browser: browser)
 }
 
-// In this one, Cleo and Edie are the stinkers, and Femi wears the cologne.
+// In these two, Cleo and Edie are the stinkers, and Femi wears the cologne.
 pub const small_case = "/?court=small&case=195"
+pub const night_case = "/?court=night&case=594"
 
 // The court and the case, as the masthead names them.
 pub fn sitting(tab: BrowserTab) -> Text { tab.texts(css(".court-name, .case-number")).join(", ") }

@@ -1,14 +1,14 @@
 // The final report.
 import ./cast { name_of }
 import ./charge { Charge, Seat }
-import ./court
 import ./docket
 import ./figure { Portrait }
+import ./notebook { Notebook }
 import ./share { ShareButton }
 import ./trial { Report }
 import ./wording { masking, par, reasoning }
 
-pub view ReportSheet(report: Report) {
+pub view ReportSheet(report: Report, notebook: Notebook) {
   // Next case appears where Accuse was, so without a pause a double click would skip the report.
   var can_move_on = false
 
@@ -26,9 +26,9 @@ pub view ReportSheet(report: Report) {
       <small aria-hidden="true">"Your accusation"</small>
     </div>
     <div class="reasons">
-      for sentence in reasoning(court.notebook, report) { <p>{sentence}</p> }
-      if masking(court.notebook, report.truth) is some(sentence) { <p>{sentence}</p> }
-      <p class="muted">{par(docket.court, report.truth)}</p>
+      for sentence in reasoning(notebook, report) { <p>{sentence}</p> }
+      if masking(notebook, report.truth) is some(sentence) { <p>{sentence}</p> }
+      <p class="muted">{par(notebook.court, report.truth)}</p>
     </div>
     <div class="action-bar">
       <ShareButton outcome={report.outcome}/>

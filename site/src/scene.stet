@@ -11,18 +11,18 @@ pub live act = if court.report is some(report) {
 } else if court.is_sniffing {
   acting.inhaling
 } else if court.reaction is some(latest) {
-  reaction = acting.reacting_to(latest.verdict, court.notebook.sniffs)
+  reaction = acting.reacting_to(latest.verdict, court.sniffs)
   if court.is_solved {
     acting.settling(reaction)
   } else if court.is_nose_spent {
-    acting.giving_out(reaction)
+    acting.giving_out(docket.court, reaction)
   } else {
     reaction
   }
 } else if court.mode == :accusing {
   acting.awaiting_names(court.is_nose_spent)
 } else {
-  acting.between_sniffs(docket.court, court.notebook.sniffs)
+  acting.between_sniffs(docket.court, court.sniffs)
 }
 
 // A group stays in the booth to hear its verdict.

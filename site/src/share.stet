@@ -22,7 +22,7 @@ table emoji(verdict: Verdict) -> Str {
 fn copy_result(outcome: Outcome) {
   lines = [
     "The Deodorant Judge, {docket.court.title}, case {docket.case.number}: {outcome.name} ({effort(docket.file.summary())})",
-    court.notebook.sniffs.map(sniff => emoji(sniff.verdict)).join(""),
+    court.sniffs.map(sniff => emoji(sniff.verdict)).join(""),
     "{window.origin}{window.location.pathname}{docket.link_to(docket.case)}",
   ]
 

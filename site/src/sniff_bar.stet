@@ -2,22 +2,25 @@
 import icons { Icon }
 import ./court
 import ./docket
+import ./notebook { Notebook }
 import ./smell { Group }
 
 pub view SniffBar() {
   <div class="action-bar">
-    <Forecast/>
+    if court.notebook is some(notebook) { <Forecast notebook={notebook}/> }
     <button disabled={not court.can_sniff} on.click={court.fill_booth(Group())}>
       "Empty the booth"
     </button>
-    <button
-      data-tip="She picks a good group, using only your notebook"
-      disabled={not court.can_ask_clerk}
-      on.click={court.ask_clerk()}
-    >
-      <Icon name={icons.lightbulb}/>
-      "Ask the clerk ({docket.file.hints_left()})"
-    </button>
+    if docket.court.is_aided {
+      <button
+        data-tip="She picks a good group, using only your notebook"
+        disabled={not court.can_ask_clerk}
+        on.click={court.ask_clerk()}
+      >
+        <Icon name={icons.lightbulb}/>
+        "Ask the clerk ({docket.file.hints_left()})"
+      </button>
+    }
     <button
       id="main-action"
       class="main-action"
@@ -29,8 +32,8 @@ pub view SniffBar() {
   </div>
 }
 
-view Forecast() {
-  live forecast = court.notebook.forecast(court.booth)
+view Forecast(notebook: Notebook) {
+  live forecast = notebook.forecast(court.booth)
 
   <div class="forecast">
     if court.booth.is_empty() {

@@ -11,8 +11,8 @@ live featured = if court.report is some(report) { some(report.truth) } else { co
 fn is_featured(person: Person, role: Role) -> Bool { @featured?.names(person, role) else false }
 
 pub view SniffGrid() {
-  live progress = court.notebook.progress()
-  live cleared = Group.of(court.notebook.people_who_are(:cleared))
+  live progress = court.notebook?.progress()
+  live cleared = Group.of(court.notebook?.people_who_are(:cleared) else [])
 
   <table class="sniff-grid" aria-label="Sniffs">
     <colgroup>
@@ -31,24 +31,24 @@ pub view SniffGrid() {
           <th class.cleared={@cleared.has(person)} abbr={name_of(person)}>{initial_of(person)}</th>
         }
         <th class="verdict">"Smell"</th>
-        <th class="left">"Left"</th>
+        if @progress is not none { <th class="left">"Left"</th> }
       </tr>
     </thead>
     <tbody>
       for position in 0..docket.court.sniff_limit {
-        if court.notebook.sniffs.get(position) is some(sniff) {
+        if court.sniffs.get(position) is some(sniff) {
           <SniffRow
             position={position}
             sniff={sniff}
-            left={@progress[position + 1]}
+            left={@progress.map(counts => counts[position + 1])}
             cleared={@cleared}
           />
         } else {
-          is_next = position == court.notebook.sniffs.size and court.report is none
+          is_next = position == court.sniffs.size and court.report is none
           <tr class="penciled">
             <th scope="row">{position + 1}</th>
             <Cells group={if is_next { court.booth } else { Group() }} cleared={@cleared}/>
-            <td colspan="2"></td>
+            <td colspan={if @progress is none { 1 } else { 2 }}></td>
           </tr>
         }
       }
@@ -56,8 +56,9 @@ pub view SniffGrid() {
   </table>
 }
 
-view SniffRow(position: Int, sniff: Sniff, left: Size, cleared: Group) {
-  live is_objection = court.theory is some(theory) and not sniff.agrees_with(theory)
+view SniffRow(position: Int, sniff: Sniff, left: Size?, cleared: Group) {
+  live is_objection =
+    court.notebook is not none and court.theory is some(theory) and not sniff.agrees_with(theory)
   live is_masked = court.report is some(report) and report.truth.masks(sniff.group)
 
   <tr class="inked {sniff.verdict.name}" class.objection={@is_objection}>
@@ -76,7 +77,7 @@ view SniffRow(position: Int, sniff: Sniff, left: Size, cleared: Group) {
     <td class="verdict" class.cologne={@is_masked}>
       if @is_masked { "masked" } else { {sniff.verdict.name} }
     </td>
-    <td class="left">{left.with_commas()}</td>
+    if left is some(count) { <td class="left">{count.with_commas()}</td> }
   </tr>
 }
 

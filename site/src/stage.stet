@@ -27,7 +27,7 @@ pub view Stage() {
     <g transform="translate(655 120)">
       <Judge
         mood={scene.act.mood}
-        soreness={F64(court.notebook.sniffs.size) / F64(docket.court.sniff_limit)}
+        soreness={F64(court.sniffs.size) / F64(docket.court.sniff_limit)}
       />
     </g>
     <Bench is_wilted={@verdict == some(:stinks)}/>

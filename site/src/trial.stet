@@ -34,7 +34,7 @@ pub type Trial {
   // He never sniffs more often than the court allows.
   claim @notebook.sniffs.size <= match @notebook.court {
     :small => 10
-    :county => 11
+    :county | :night => 11
     :high => 12
   }
   // Nobody who is absent is sniffed or accused.
@@ -63,6 +63,14 @@ pub fn culprits_of(case: Case) -> Explanation {
 }
 
 pub fn Trial.sniffs_left(self) -> Int { Int(@notebook.court.sniff_limit) - @notebook.sniffs.size }
+
+// The notebook with all that follows from the sniffs, if the player may see that.
+pub fn Trial.full_notebook(self) -> read Notebook? {
+  claim (result is none) == (@notebook.court == :night and @accusation is none)
+  claim if result is some(shown) { identical(shown, @notebook) }
+
+  if @notebook.court.is_aided or @accusation is not none { @notebook } else { none }
+}
 
 // Returns false if the nose is spent, the case is closed, or the group is empty or has someone who
 // is absent.

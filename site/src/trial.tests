@@ -44,7 +44,8 @@ test "a closed case takes no more sniffs or accusations" {
 }
 
 test "a smaller court's nose gives out sooner, and isn't spent on someone who is absent" {
-  (court, absentee, limit) = each((Court.small, 8, 10), (Court.county, 12, 11))
+  (court, absentee, limit) =
+    each((Court.small, 8, 10), (Court.county, 12, 11), (Court.night, 12, 11))
   var trial = Trial(court, Explanation { first: 2, second: 4, cologne: 5 })
   expect not trial.sniff(Group.of([0, absentee]))
   for _ in 0..limit { expect trial.sniff(Group.of([absentee - 1])) }
@@ -85,8 +86,12 @@ expect culprits_of(Case { court: :high, number: 2 })
 // If this fails, put `culprits_of` back as it was. A new checksum would rewrite people's old cases.
 test "every case number has the culprits that it has always had" {
   set_time_limit(120s)
-  (court, expected) =
-    each((Court.small, 15_983_735), (Court.county, 789_976_853), (Court.high, 487_667_796))
+  (court, expected) = each(
+    (Court.small, 15_983_735),
+    (Court.county, 789_976_853),
+    (Court.high, 487_667_796),
+    (Court.night, 114_698_334),
+  )
   var checksum = 0
   for number in 1..=99_999 {
     it = culprits_of(Case { court, number })
