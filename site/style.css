@@ -8,6 +8,7 @@
 
   --ink: #2b2024;
   --faint-ink: #6d5f58;
+  --graphite: #45464b;
   --wall: #143635;
   --paper: #fdf7e8;
   --paper-shade: #f3e8cf;

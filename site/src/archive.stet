@@ -4,10 +4,15 @@ import fields
 import json { Json }
 import ./courts { Court }
 import ./notebook { Sniff, fits, is_proved_by }
-import ./smell { Explanation, Group, Person }
+import ./smell { Explanation, Group, Person, Role }
 import ./trial { Case, CaseNumber, Outcome, Trial, culprits_of, last_case_number }
 
 const hint_limit = 3
+
+// The player's own note that someone doesn't have a role. It may be mistaken.
+pub data Mark { person: Person, role: Role }
+
+pub Mark is Json
 
 // A file that names someone who is absent can't be read.
 pub data CaseFile {
@@ -18,9 +23,11 @@ pub data CaseFile {
   // The positions of the sniffs that the clerk has advised on.
   advised: List<Int> = [],
   accusation: Explanation? = none,
+  marks: List<Mark> = [],
 }
   where groups.all(people => people.all(person => court.calls(person)))
     and (accusation is not some(names) or court.can_hear(names))
+    and marks.all(mark => court.calls(mark.person))
 
 pub CaseFile is Json { removed = ["outcome"] }
 
@@ -154,8 +161,16 @@ fn CaseFile.take_hint(edit self) {
   if @can_take_hint() and not @advised.has(@groups.size) { @advised.push(@groups.size) }
 }
 
+fn CaseFile.set_mark(edit self, mark: Mark, is_on: Bool) {
+  claim identical(self, CaseFile { ..old self, marks: @marks })
+
+  if @court.is_aided or @accusation is not none or not @court.calls(mark.person) { return }
+  @marks.retain(other => other != mark)
+  if is_on { @marks.push(mark) }
+}
+
 // Everything that a player can do to a file.
-pub type Move = sniff(Group) | hint | accuse(Explanation)
+pub type Move = sniff(Group) | hint | accuse(Explanation) | mark(Mark, is_on: Bool)
 
 fn CaseFile.after(self, move: Move) -> CaseFile {
   claim result.case() == @case() and carries_on(self, result)
@@ -167,12 +182,23 @@ fn CaseFile.after(self, move: Move) -> CaseFile {
     :hint => if @can_take_hint() { result.advised.has(@groups.size) }
     :accuse(accusation) => result.accusation
       == if @court.can_hear(accusation) { some(@accusation else accusation) } else { @accusation }
+    :mark(mark, is_on) => result.marks.has(mark)
+      == if @court == :night and @accusation is none and @court.calls(mark.person) {
+        is_on
+      } else {
+        @marks.has(mark)
+      }
   }
 
   // No sniff, hint or accusation is spent by a move of another kind.
   claim move is :sniff(_) or result.groups == @groups
   claim move is :hint or result.advised == @advised
   claim move is :accuse(_) or result.accusation == @accusation
+
+  // A mark comes or goes only by a move that names it.
+  claim every mark: Mark {
+    result.marks.has(mark) == @marks.has(mark) or (move is :mark(named, _) and named == mark)
+  }
 
   // No move charges for a fourth hint, for two at once, or for the same one again.
   claim result.advised.size <= max(@advised.size, 3)
@@ -186,6 +212,7 @@ fn CaseFile.after(self, move: Move) -> CaseFile {
     :sniff(group) => file.sniff(group)
     :hint => file.take_hint()
     :accuse(accusation) => file.accuse(accusation)
+    :mark(mark, is_on) => file.set_mark(mark, is_on)
   }
 
   file

@@ -110,3 +110,14 @@ test "the Night Court has no hints" {
   archive.update(case, :hint)
   expect archive.file(case).advised.is_empty() and not archive.file(case).can_take_hint()
 }
+
+test "a mark is refused in a closed case, in an aided court and on someone who is absent" {
+  (night, mark) = (Case { court: :night, number: 9 }, Mark { person: 11, role: :stinker })
+  var archive = Archive()
+  for case in [night, night, high(9)] { archive.update(case, :mark(mark, true)) }
+  archive.update(night, :mark(Mark { ..mark, person: 12 }, true))
+  archive.update(night, :accuse(culprits_of(night)))
+  archive.update(night, :mark(mark, false))
+  archive.update(night, :mark(Mark { ..mark, role: :cologne }, true))
+  expect archive.file(night).marks == [mark] and archive.file(high(9)).marks.is_empty()
+}

@@ -1,4 +1,5 @@
 // The state of the game on the screen, and everything that the player can do to it.
+import ./archive { Mark }
 import ./charge { Charge, Seat }
 import ./clerk
 import ./docket
@@ -102,6 +103,8 @@ pub action sniff() {
   @booth = Group()
   if @is_solved { @chosen_mode = :accusing }
 }
+
+pub fn toggle_mark(mark: Mark) { docket.record(:mark(mark, not docket.file.marks.has(mark))) }
 
 pub fn open_seat(seat: Seat) { @charge.open_seat = seat }
 

@@ -4,6 +4,7 @@ import ./charge_bar { ChargeBar }
 import ./court { Mode }
 import ./docket
 import ./lineup { Legend, Lineup }
+import ./pencil { MarkLegend }
 import ./sniff_bar { SniffBar }
 
 pub view Desk() {
@@ -19,7 +20,7 @@ pub view Desk() {
       >
         view label(mode) { {mode.label} }
       </tabs.Tabs>
-      if docket.court.is_aided { <Legend/> }
+      if docket.court.is_aided { <Legend/> } else { <MarkLegend/> }
       <NoseMeter left={court.sniffs_left}/>
     </div>
     <tabs.Panel id="mode">

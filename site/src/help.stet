@@ -36,7 +36,7 @@ pub view Help(court: Court, on.close) {
     </p>
     if not court.is_aided {
       <p>
-        "The clerk has gone home. Until you accuse, the notebook has only the groups and their verdicts, and nothing tells you whether you have proof."
+        "The clerk has gone home. Until you accuse, the notebook has only the groups and their verdicts, and nothing tells you whether you have proof. Use the two buttons under a volunteer to pencil “not a stinker” or “not the cologne”, and again to rub it out. Marks are free, and nobody checks them."
       </p>
     }
     <p>
@@ -54,6 +54,13 @@ pub view Help(court: Court, on.close) {
       " to pick volunteers, then "
       <KeyCaps keys="enter"/>
       " to sniff or accuse. "<KeyCaps keys="backspace"/>" empties the booth."
+      if not court.is_aided {
+        " Type "
+        <KeyCaps keys="1"/>
+        " and then an initial for “not a stinker”, or "
+        <KeyCaps keys="2"/>
+        " and an initial for “not the cologne”."
+      }
     </p>
     <footer><button class="primary" on.click={on.close()}>"Got it"</button></footer>
   </dialog.Dialog>

@@ -1,16 +1,21 @@
 // Playing from the keyboard.
 import widgets/shortcuts { Command, Keys, Listener }
+import ./archive { Mark }
 import ./cast { initial_of, name_of }
 import ./court
 import ./docket
-import ./smell { Group, Person }
+import ./pencil { denial }
+import ./smell { Group, Person, Role }
 
-type Move = pick(Person) | empty_booth
+type Move = pick(Person) | mark(Mark) | empty_booth
 
 var listener = Listener()
 
 fn commands() -> List<Command<Move>> {
-  docket.court.volunteers().map(command_to_pick)
+  people = docket.court.volunteers()
+  markable = if docket.court.is_aided { [] } else { people }
+  people.map(command_to_pick)
+    + markable.flat_map(person => Role.all.map(role => command_to_mark(person, role)))
     + [Command { id: Move.empty_booth, label: "Empty the booth", keys: "backspace" }]
 }
 
@@ -22,6 +27,12 @@ fn command_to_pick(person: Person) -> Command<Move> {
   Command { id: :pick(person), label: "Pick {name_of(person)}", keys: key_of(person) }
 }
 
+// A mark's keys are 1 or 2, and then the initial.
+fn command_to_mark(person: Person, role: Role) -> Command<Move> {
+  keys = Keys.of("{Int(role) + 1} {key_of(person)}") else panic("that's two keys")
+  Command { id: :mark(Mark { person, role }), label: "Mark {name_of(person)} {denial(role)}", keys }
+}
+
 pub fn press(event: KeyEvent) {
   if event.repeat or court.is_locked { return }
   match @listener.press(event, commands()) {
@@ -31,6 +42,7 @@ pub fn press(event: KeyEvent) {
       // Enter then presses Sniff or Accuse, and no other button has to give that key up.
       Window.focus("main-action")
     }
+    some(:mark(mark)) => court.toggle_mark(mark)
     some(:empty_booth) => if court.can_sniff { court.fill_booth(Group()) }
     none => {}
   }

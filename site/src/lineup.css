@@ -2,6 +2,8 @@
 .of-12 { --across: 6 }
 .of-8 { --across: 8 }
 
+.place { display: grid; grid-template-columns: minmax(0, 1fr) }
+
 .volunteer {
   position: relative;
   display: flex;

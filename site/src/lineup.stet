@@ -3,11 +3,17 @@ import ./cast { name_of }
 import ./court
 import ./docket
 import ./figure { Portrait }
+import ./pencil { MarkButtons }
 import ./smell { Person, Role }
 
 pub view Lineup() {
   <div class="lineup of-{docket.court.headcount}" role="group" aria-label="Volunteers">
-    for person in docket.court.volunteers() { <Card person={person}/> }
+    for person in docket.court.volunteers() {
+      <div class="place">
+        <Card person={person}/>
+        if not docket.court.is_aided { <MarkButtons person={person}/> }
+      </div>
+    }
   </div>
 }
 

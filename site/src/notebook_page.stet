@@ -2,6 +2,7 @@
 import ./cast { name_of, names_of }
 import ./court
 import ./notebook { Notebook }
+import ./pencil { FixedMarks }
 import ./smell { Explanation, Person }
 import ./sniff_grid { SniffGrid }
 import ./wording { describe }
@@ -22,6 +23,7 @@ pub view NotebookPage() {
     <SniffGrid/>
     if court.notebook is some(notebook) {
       <Deductions notebook={notebook}/>
+      <FixedMarks/>
     } else {
       <p class="footnote">
         "The clerk has gone home, so the deducing is up to you. The rest of the notebook appears once you've made your accusation."

@@ -14,6 +14,8 @@ pub table Role | label: Str {
   cologne      | "Cologne"
 }
 
+pub Role is Json
+
 // Any set of volunteers.
 pub type Group { is_in: [Bool; volunteer_count] }
 
