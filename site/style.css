@@ -82,6 +82,29 @@ dialog h2 { font: 700 1.6rem var(--font-heading) }
   .game { padding: 0 6px 12px }
 }
 
+/* The pencil's buttons are taller than the odds that they replace. */
+.game.unaided .lineup .portrait { height: clamp(36px, 8vh - 8px, 72px) }
+
+/* A player who is deducing needs the volunteers and the whole grid in view together. */
+@media (width < 640px) {
+  .game.unaided { padding-bottom: 4px }
+  .game.unaided > main { gap: 4px }
+  .game.unaided .stage { max-height: max(70px, 100vh - 720px) }
+  .game.unaided .speech { min-height: 3.5rem; padding-block: 2px; font-size: 0.82rem; line-height: 1.15 }
+  .game.unaided .speech strong { font-size: 1rem }
+  .game.unaided .desk { padding-top: 0 }
+  .game.unaided .desk [role="tab"] { height: 36px; min-height: 0 }
+  .game.unaided .desk [role="tabpanel"] { padding-top: 5px }
+  .game.unaided .lineup .portrait { height: 34px }
+  .game.unaided .action-bar { gap: 4px 8px; margin-top: 0; padding-block: 6px 8px }
+  .game.unaided .action-bar button { height: 40px; min-height: 0 }
+  .game.unaided .assessment { font-size: 0.85rem }
+  .game.unaided .notebook { padding-block: 2px 6px; background: var(--paper) }
+  .game.unaided .notebook > header { position: absolute; clip-path: inset(50%) }
+  .game.unaided .notebook .footnote { display: none }
+  .game.unaided .sniff-grid :is(th, td) { height: 23px }
+}
+
 @media (prefers-reduced-motion: reduce) {
   *, ::before, ::after { animation: none !important; transition: none !important }
 }

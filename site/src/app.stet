@@ -24,7 +24,7 @@ claim before docket.record(move) {
 claim never uses Storage.set except [docket.record, sound.toggle]
 
 view Page() {
-  <div class="game light" on.keydown={keys.press(event)}>
+  <div class="game light" class.unaided={court.notebook is none} on.keydown={keys.press(event)}>
     <Masthead/>
     <main>
       <div class="courtroom sheet">

@@ -1,5 +1,5 @@
 // The Night Court, where the page has to keep to itself what the sniffs imply.
-import test_tabs { BrowserTab, css }
+import test_tabs { BrowserTab, css, open_blank_tab }
 import ./playing { name_culprits, night_case, open_muted, pick, sniff }
 
 with test_tabs
@@ -90,6 +90,30 @@ test "sniffs that prove the case look just like sniffs with the same verdicts th
   padding = ",[0]".repeat(each(0, 8))
   (telling, idle) = ("[[2],[2,5]{padding}]", "[[4],[10,11]{padding}]")
   expect impressions(telling, "first") == impressions(idle, "second")
+}
+
+test "on a phone, the volunteers and the whole grid are on the screen together" {
+  set_time_limit(120s)
+  tab = open_blank_tab()
+  if each(true, false) { tab.add_touch_screen() }
+  tab.resize(390, 800)
+  tab.visit(night_case)
+  expect_to_fit(tab, 800.0)
+  spent = `{"court":"night","number":594,"groups":[` + List.filled(10, "[0]").join(",") + "]}"
+  tab.store(:local, "deodorant-judge.cases", `{"files":[` + spent + "]}")
+  sniff(tab, "Lola")
+  expect_to_fit(tab, 800.0)
+  pick(tab, "Cleo Edie Femi")
+  expect_to_fit(tab, 800.0)
+  tab.resize(1366, 768)
+  expect_to_fit(tab, 768.0)
+}
+
+fn expect_to_fit(tab: BrowserTab, height: F64) {
+  expect tab.bounding_box(css(".masthead")).y == 0.0
+  expect tab.bounding_boxes(css(".sheet")).map(it => it.y + it.height < height) == [true, true]
+  expect not tab.overflows_horizontally(css("html"))
+  expect tab.bounding_boxes(css(".marks button")).all(it => it.width >= 24.0 and it.height >= 24.0)
 }
 
 test "the judge's last words don't say that a guess is needed" {

@@ -1,4 +1,6 @@
 .stage { display: block; width: 100%; max-height: max(190px, 100vh - 496px); user-select: none }
+/* The controls are taller on a touch screen. */
+@media (pointer: coarse) { .stage { max-height: max(190px, 100vh - 520px) } }
 
 .wallpaper { stroke: #e9cc92; stroke-width: 260; stroke-dasharray: 22 }
 .panels { stroke: #a8693e; stroke-width: 56; stroke-dasharray: 58 20 }
