@@ -116,6 +116,11 @@ fn expect_to_fit(tab: BrowserTab, height: F64) {
   expect tab.bounding_boxes(css(".marks button")).all(it => it.width >= 24.0 and it.height >= 24.0)
 }
 
+test "clicking at random in the Night Court breaks nothing" {
+  set_time_limit(120s)
+  open_muted(night_case).run_random_steps(60)
+}
+
 test "the judge's last words don't say that a guess is needed" {
   tab = open_muted(night_case)
   for _ in 0..11 { sniff(tab, "Ada") }

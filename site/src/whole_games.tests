@@ -1,18 +1,30 @@
 // Plays whole games by clicking, and reads the page back against a plain model. The model is
-// written from SPEC.md, and shares no code with the game.
+// written from SPEC.md and README.md's table of courts, and shares no code with the game.
 import random
 import test_tabs { BrowserTab, css }
-import ./playing { name_culprits, open_case_two, pick, sniff }
+import ./playing { name_culprits, open_muted, pick, sniff }
 
 with test_tabs
 
-const people: List<Text> = "Ada Bo Cleo Dev Edie Femi Gus Hana Ivan Juno Kofi Lola Milo Nia Otto Pia Quinn Rosa Sven Tariq".words()
+const everyone: List<Text> = "Ada Bo Cleo Dev Edie Femi Gus Hana Ivan Juno Kofi Lola Milo Nia Otto Pia Quinn Rosa Sven Tariq".words()
   .list()
   .map(name => copy name)
 
 data Trio { stinkers: List<Text>, wearer: Text }
 
-fn every_trio() -> List<Trio> {
+table Sitting | title: Str               | query: Str              | headcount: Size | sniffs: Int | partner: Str {
+  small       | "Small Claims, case 195" | "court=small&case=195"  | 8               | 10          | "Edie"
+  county      | "County Court, case 308" | "court=county&case=308" | 12              | 11          | "Edie"
+  high        | "High Court, case 2"     | "case=2"                | 20              | 12          | "Otto"
+  night       | "Night Court, case 594"  | "court=night&case=594"  | 12              | 11          | "Edie"
+}
+
+fn Sitting.people(self) -> List<Text> { everyone[..@headcount] }
+
+// In each of these cases, Cleo is one of the stinkers, and Femi wears the cologne.
+fn Sitting.truth(self) -> Trio { Trio { stinkers: ["Cleo", @partner], wearer: "Femi" } }
+
+fn every_trio(people: [Text]) -> List<Trio> {
   var trios = List<Trio>()
   for at, one in people {
     for other in people[at + 1..] {
@@ -30,9 +42,9 @@ fn Trio.is_smelled_in(self, group: [Text]) -> Bool {
 }
 
 // The most even of a few random groups, so that a game gets somewhere.
-fn useful_group(left: [Trio], edit rng: random.Rng) -> List<Text> {
+fn useful_group(people: [Text], left: [Trio], edit rng: random.Rng) -> List<Text> {
   var groups = List<List<Text>>()
-  for size in 3..=9 {
+  for size in 3..=min(9, people.size) {
     for _ in 0..4 { groups.push(rng.sample(people, size)) }
   }
 
@@ -46,7 +58,7 @@ fn shown_odds(part: Int, whole: Int) -> Text {
   "{(100.0 * F64(part) / F64(whole)).round().to_int_clamped(1, 99)}%"
 }
 
-fn expect_notebook(tab: BrowserTab, left: [Trio]) {
+fn expect_notebook(tab: BrowserTab, people: [Text], left: [Trio], has_cards: Bool = true) {
   var cleared = List<Text>(), findings = List<Text>(), odds = List<Text>()
   for name in people {
     stinks = left.count(it => it.stinkers.has(name))
@@ -62,22 +74,25 @@ fn expect_notebook(tab: BrowserTab, left: [Trio]) {
     }
   }
 
-  expect tab.texts(css(".volunteer.cleared .name")) == cleared
   expect tab.texts(css("th.cleared")) == cleared.map(name => "{name.first_bytes(1)}")
-  expect tab.texts(css(".volunteer .finding")) == findings
-  expect tab.texts(css(".volunteer .odds")) == odds
+  if has_cards {
+    expect tab.texts(css(".volunteer.cleared .name")) == cleared
+    expect tab.texts(css(".volunteer .finding")) == findings
+    expect tab.texts(css(".volunteer .odds")) == odds
+  }
+
   expect tab.texts(css(".remaining strong")) == [left.size.with_commas()]
   expect tab.texts(css("td.left")).last() == left.size.with_commas()
   expect tab.texts(css(".shortlist .tag"))
     == if left.size <= 6 { left.flat_map(it => it.stinkers + [it.wearer]) } else { [] }
-  expect tab.has_text(css(".speech"), "that settles it") == (left.size == 1)
 }
 
 // Returns the explanations that are left, and the verdicts as the report should show them.
-fn play(tab: BrowserTab, truth: Trio, seed: Int, until_left: Int) -> (List<Trio>, List<Text>) {
-  var rng = random.new(seed), left = every_trio(), verdicts = List<Text>()
-  while left.size > until_left and verdicts.size < 12 {
-    group = useful_group(left, edit rng)
+fn play(tab: BrowserTab, sitting: Sitting, seed: Int, until_left: Int) -> (List<Trio>, List<Text>) {
+  (people, truth) = (sitting.people(), sitting.truth())
+  var rng = random.new(seed), left = every_trio(people), verdicts = List<Text>()
+  while left.size > until_left and verdicts.size < sitting.sniffs {
+    group = useful_group(people, left, edit rng)
     does_stink = truth.is_smelled_in(group)
     sniff(tab, group.join(" "))
     left.retain(it => it.is_smelled_in(group) == does_stink)
@@ -86,7 +101,8 @@ fn play(tab: BrowserTab, truth: Trio, seed: Int, until_left: Int) -> (List<Trio>
     expect tab.texts(css(".speech strong"))
       == [if does_stink { "It stinks!" } else { "It passes." }]
     expect tab.texts(css("td.verdict")).last() == if does_stink { "stinks" } else { "passes" }
-    expect_notebook(tab, left)
+    expect tab.has_text(css(".speech"), "that settles it") == (left.size == 1 and sitting != :night)
+    if sitting != :night { expect_notebook(tab, people, left) }
   }
 
   (left, verdicts)
@@ -104,21 +120,47 @@ test "the page agrees with a plain model, from the first sniff to the report" {
     (5, 200, Accused.culprits, "lucky", "Guilty, as it happens."),
   )
 
-  tab = open_case_two()
-  truth = Trio { stinkers: ["Cleo", "Otto"], wearer: "Femi" }
-  (left, verdicts) = play(tab, truth, seed, until_left)
+  expect_game(:high, seed, until_left, accused, outcome, headline)
+}
+
+test "the other courts agree with the model too" {
+  set_time_limit(120s)
+  sitting = each(Sitting.small, Sitting.county, Sitting.night)
+  (seed, until_left, accused, outcome, headline) = each(
+    (1, 1, Accused.culprits, "proved", "Guilty, and proved!"),
+    (3, 12, Accused.culprits, "lucky", "Guilty, as it happens."),
+    (4, 6, Accused.rival, "wrong", "Mistrial!"),
+  )
+
+  expect_game(sitting, seed, until_left, accused, outcome, headline)
+}
+
+fn expect_game(
+  sitting: Sitting,
+  seed: Int,
+  until_left: Int,
+  accused: Accused,
+  outcome: Str,
+  headline: Str,
+) {
+  tab = open_muted("/?{sitting.query}")
+  truth = sitting.truth()
+  (left, verdicts) = play(tab, sitting, seed, until_left)
   found = match accused {
     :culprits => some(truth)
     :rival => left.first_where(it => it != truth)
-    :ruled_out => every_trio().first_where(it => not left.has(it))
+    :ruled_out => every_trio(sitting.people()).first_where(it => not left.has(it))
   }
 
   names = found else panic("the game leaves such a trio")
   name_culprits(tab, "{names.stinkers.join(" ")} {names.wearer}")
-  expect tab.has_text(css(".assessment"), "You have proof.") == (left == [names])
+  is_told_of_proof = left == [names] and sitting != :night
+  expect tab.has_text(css(".assessment"), "You have proof.") == is_told_of_proof
   tab.click("Accuse")
-  expect tab.is_visible("Accuse anyway") == (left != [names])
-  if left != [names] { tab.click("Accuse anyway") }
+  yes = if sitting == :night { "Accuse them" } else { "Accuse anyway" }
+  expect tab.is_visible(yes) == not is_told_of_proof
+  if not is_told_of_proof { tab.click(yes) }
+  expect_notebook(tab, sitting.people(), left, has_cards: false)
   expect tab.texts(css(".stamp")) == [outcome] and tab.texts(css(".speech strong")) == [headline]
   expect tab.texts(css("td.verdict")) == verdicts
   expect tab.texts(css(".reasons p"))[1].starts_with(match accused {
@@ -131,7 +173,8 @@ test "the page agrees with a plain model, from the first sniff to the report" {
   expect tab.has_text(css(".reasons"), "For all you knew") == (outcome == "lucky")
   expect tab.has_text(css(".reasons"), "hid a stinker") == verdicts.has("masked")
   tab.click("Challenge a friend")
+  help = if sitting == :night { "unaided" } else { "0 hints" }
   expect (tab.copied() else "").starts_with(
-    "The Deodorant Judge, High Court, case 2: {outcome} ({verdicts.size} sniffs, 0 hints)"
+    "The Deodorant Judge, {sitting.title}: {outcome} ({verdicts.size} sniffs, {help})"
   )
 }
