@@ -218,6 +218,16 @@ fn CaseFile.after(self, move: Move) -> CaseFile {
   file
 }
 
+// However mistaken the marks are, the case goes as it would have without them.
+pub proof fn marks_restrict_nothing(file: CaseFile, move: Move) {
+  spec clean = CaseFile { ..file, marks: [] }
+  claim if file.after(move) returns marked {
+    if clean.after(move) returns unmarked {
+      marked.groups == unmarked.groups and marked.accusation == unmarked.accusation
+    }
+  }
+}
+
 // No sniff or hint is given back, and an accusation closes the case for good.
 spec fn carries_on(was: CaseFile, now: CaseFile) -> Bool {
   now.groups.starts_with(was.groups)

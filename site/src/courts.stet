@@ -16,6 +16,15 @@ pub Court is Json
 // A court's volunteers are the first in the line, and the rest are absent.
 pub fn Court.calls(self, person: Person) -> Bool { person < @headcount }
 
+// The other claims go by the table, so this holds the table to the numbers that players are told.
+pub proof fn courts_are_as_promised(court: Court, person: Person) {
+  claim match court {
+    :small => court.calls(person) == (person < 8) and court.sniff_limit == 10
+    :county | :night => court.calls(person) == (person < 12) and court.sniff_limit == 11
+    :high => court.calls(person) and court.sniff_limit == 12
+  }
+}
+
 pub fn Court.volunteers(self) -> List<Person> {
   claim every person: Person { result.has(person) == @calls(person) }
 

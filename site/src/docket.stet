@@ -45,6 +45,11 @@ fn unplayed_case(chosen: Court) -> Case {
 
 fn case_in(chosen: Court) -> Case {
   claim result.court == chosen
+  claim match @archive.case_to_resume(chosen) {
+    some(latest) => result == latest
+    none => not @archive.has(result)
+      or (every number: CaseNumber { @archive.has(Case { court: chosen, number }) })
+  }
 
   @archive.case_to_resume(chosen) else unplayed_case(chosen)
 }
