@@ -62,7 +62,6 @@ pub fn CaseFile.replay(self) -> Trial {
 
   var trial = Trial(@court, culprits_of(@case()))
   for at, people in @groups {
-    invariant trial.notebook.court == @court
     invariant are_sniffs_of(trial.notebook.sniffs, taken(@court, @groups[..at]))
 
     proof taking_next(@court, @groups, at)

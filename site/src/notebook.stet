@@ -224,7 +224,6 @@ pub fn Notebook.progress(self) -> List<Size> {
   var replayed = Notebook(@court)
   var counts: List<Size> = [replayed.remaining.size]
   for at, sniff in @sniffs {
-    invariant replayed.court == @court
     invariant replayed.sniffs == @sniffs[..at] and counts.size == at + 1
     invariant every done in 0..=at {
       counts[done] == all.count(it => fits(it, @court, @sniffs[..done]))
