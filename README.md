@@ -34,17 +34,20 @@ The owner has settled that a half-picked group isn't saved, that an unreadable c
 2. Press **Sniff**. The notebook records the verdict, and updates everyone's odds. A row's number puts that group back in the booth. Three times in a case, the clerk will pick a group for you.
 3. Under **Name the culprits**, pick two stinkers and the cologne wearer, and accuse them. You can do that at any time, but only once.
 
-The report says **proved**, **lucky** or **wrong**. Cases are saved in the browser, and the address names the case, so a friend can play the same one. The culprits follow from the case's number, so this keeps no secret from someone who reads the code.
+The button beside the title changes the court. In the Night Court there are no odds, forecast or clerk. The two buttons under a volunteer make a pencil mark or rub it out, and so does typing 1 (not a stinker) or 2 (not the cologne) and then an initial. The marks are listed in the notebook once the case is closed.
+
+The report says **proved**, **lucky** or **wrong**. Cases are saved in the browser, and the address names the case, so a friend can play the same one. The culprits follow from the case's court and number, so this keeps no secret from someone who reads the code.
 
 ## The rules that it keeps
 
-These are proved, for every case and any groups.
+These are proved, for every court, every case and any groups.
 
 **The evidence**
 
 - A group stinks exactly when it has a stinker and lacks the cologne wearer. It counts as masked exactly when it passes with a stinker in it.
-- Each verdict is the true one, and a case never has more than twelve. A sniff is refused only if the nose is spent, the booth is empty or the case is closed.
-- The notebook holds exactly the explanations that fit every sniff, each of them once.
+- The culprits are among the court's volunteers, and nobody who is absent is sniffed, accused, suggested by the clerk or listed in the findings.
+- Each verdict is the true one, and a case never has more than its court allows. A sniff is refused only if the nose is spent, the case is closed, or the group is empty or has someone who is absent.
+- The notebook holds exactly the explanations among the court's volunteers that fit every sniff, each of them once.
 - It clears a person exactly when none of those names them, either as a stinker or as the wearer, and exposes them exactly when all give them the same role. So a culprit is never cleared, and nobody is marked as something that they aren't.
 - A person's odds of a role are the share of those explanations that give it to them, to the nearest percent, except that rounding never makes it 0 or 100.
 - The forecast counts the remaining explanations under each verdict. Each count in the grid's "Left" column is of the explanations that fit the sniffs up to that row.
@@ -55,38 +58,46 @@ These are proved, for every case and any groups.
 - The sentence under a theory says "You have proof" exactly when that theory fits and nothing else does. Otherwise it gives the odds of the guess, or cites the sniffs that the theory doesn't fit.
 - No control makes an accusation unless the notebook has been found to prove those names, or the player has said yes in a dialog. What the dialog says, and that it's about the case that's open, are only tested.
 - The outcome is *proved* when the accusation is right and nothing else fits, *lucky* when it's right and something else fits, and *wrong* otherwise. The other explanation that a lucky report gives does fit. Only the first accusation counts.
-- The clerk is said to have proved a case exactly when her own sniffs, at most twelve, leave only the truth.
+- The clerk is said to have proved a case exactly when her own sniffs, within the court's limit, leave only the truth.
+
+**The Night Court**
+
+- The rules hand over the full notebook exactly when the case isn't an open Night Court one. That the page shows no deduction by any other way is only tested.
+- No hint can be taken.
+- A mark is made or rubbed out exactly when the player asks, on one of the court's volunteers, in an open Night Court case. No other move changes it. A mark spends nothing, and never changes which sniffs or accusation are taken.
 
 **Saved cases**
 
-- A case's file replays as its moves were made, against the culprits of its number. It holds no verdict or outcome, so nothing in a save can make the notebook, the report or the list of cases disagree with those moves.
-- A move that the rules allow is written in its case's file. It spends no sniff, hint or accusation but its own. No move drops a case, changes another one, gives back a sniff or a hint, or changes anything in a closed case.
+- A case's file replays as its moves were made, against the culprits of its court and number. It holds no verdict or outcome, so nothing in a save can make the notebook, the report or the list of cases disagree with those moves.
+- A move that the rules allow is written in its case's file. It spends no sniff, hint or accusation but its own. No move drops a case, changes another one in any court, gives back a sniff or a hint, or changes anything in a closed case.
 - A case is charged for at most three hints, and hearing the same one again is free.
-- The list of cases has each case on file once, with the outcome and the number of sniffs that its report has.
-- The number that's picked for a new case isn't on file, for as long as there is such a number.
+- The list of cases has each case on file once, with the outcome and the number of sniffs that its report has. A court's tally counts just its own cases in that list.
+- The case that's picked when a court is chosen is that court's latest if it's open, and otherwise a new one. A new case is in the court that it was asked for, and isn't on file, for as long as there is such a case.
 
 The proofs stop at what's drawn and at the browser's storage. They cover calls that return, and the rules about the dialog and a new case rely on Stet's experimental model of a page. These are only tested:
 
-- That the page shows what those rules give: the grid, the cards, the report and the player's record. Five whole games are read back against a plain model. How names and numbers are spelled in a sentence, and the report's reasons for its outcome, are tested too.
+- That the page shows what those rules give: the grid, the cards, the report and the player's record. Fourteen whole games, in all four courts, are read back against a plain model. How names and numbers are spelled in a sentence, and the report's reasons for its outcome, are tested too.
+- That an open Night Court case reveals nothing. Sniffs that prove the case, and others with the same verdicts that don't, are compared for what the page shows and reads out, up to the question that Accuse asks. The sounds aren't compared, but until the report they depend on the verdict alone.
+- Which court and case an address opens, that old links and saves are the High Court's, and the link in a shared result.
 - That the judge's acting gives away nothing but the verdict, that he acts it out only for the group that this tab sent in, and that the clerk gives no advice beyond the three hints.
-- That each move reaches storage and comes back: reloads, Back, two tabs at once, a thousand cases, and storage that's full or damaged. A case whose file can't be read is left out, the others stay, and the old text is kept in storage under `deodorant-judge.cases.replaced`, if there's room. If no file can be read, as when the save isn't JSON, the list starts afresh, and the text is kept under `deodorant-judge.cases.unread`.
-- That a case number's culprits never change. A checksum covers all 99,999 numbers, and four of them are opened in the page.
-- That the first 4,000 case numbers give each volunteer each role about equally often.
-- That the game can be won: following the clerk at every sniff proves at least 95% of the 3,420 possible truths. When this was written, it proved 3,404.
-- The keyboard, and the fit on a phone. The sounds are tested only for playing without an error.
+- That each move reaches storage and comes back: reloads, Back, two tabs at once, a thousand cases, and storage that's full or damaged. A case whose file can't be read, or names someone who is absent, is left out, the others stay, and the old text is kept in storage under `deodorant-judge.cases.replaced`, if there's room. If no file can be read, as when the save isn't JSON, the list starts afresh, and the text is kept under `deodorant-judge.cases.unread`.
+- That a case's culprits never change. A checksum for each court covers all 99,999 numbers, and the High Court's is the one from before there were courts.
+- That each court gives each volunteer each role about equally often, and that two courts give the same number the same cologne wearer only about as often as chance would.
+- That the game can be won: following the clerk at every sniff proves every truth among 8 or 12 volunteers, and at least 95% of the High Court's 3,420. When this was written, it proved 3,404.
+- The keyboard, touch, and the fit on a phone and at 1366 by 768. The sounds are tested only for playing without an error.
 
 ## The code
 
-It's all in site/src, where a view's styles and a module's tests are beside it. The plain model of a whole game is in whole_games.tests.
+It's all in site/src, where a view's styles and a module's tests are beside it. The plain model of a whole game is in whole_games.tests, and the Night Court's secrecy is tested in night_court.tests.
 
 | Part | Files |
 |-|-|
-| Rules | smell, notebook, trial, clerk, percent, charge and archive |
+| Rules | smell, courts, notebook, trial, clerk, percent, charge and archive |
 | State | docket has the saved case, court has the play, and scene has what's on stage |
 | Words | cast, acting and wording |
 | Drawings | stage, booth, judge and figure |
-| Controls | app, masthead, desk, lineup, sniff_bar, charge_bar, notebook_page, sniff_grid, report_sheet, case_files, help, share, keys and sound |
+| Controls | app, masthead, court_list, desk, lineup, pencil, sniff_bar, charge_bar, notebook_page, sniff_grid, report_sheet, case_files, help, share, keys and sound |
 
 To check it, run `stet prove --thorough`, and then `stet test --thorough --scripts`.
 
-The page uses Stet's look, icons, dialogs, tabs, tooltips, toasts and shortcuts. The notebook's grid isn't an extra/data_table, because its 23 columns have to fit a phone side by side for the overlaps to show. That table's columns can't be set below 48 pixels, and there's nothing here to sort or filter. The help gives the keys in a sentence, since the shortcuts' own sheet would list twenty letters.
+The page uses Stet's look, icons, dialogs, tabs, tooltips, toasts and shortcuts, and extra/data_table for the tallies. The courts are offered in a dialog and not in one of widgets/menus, since each has a few lines to read on a phone, and a dialog keeps typed letters from picking volunteers. The notebook's grid isn't an extra/data_table, because as many as 23 columns have to fit a phone side by side for the overlaps to show. That table's columns can't be set below 48 pixels, and there's nothing here to sort or filter. The help gives the keys in a sentence, since the shortcuts' own sheet would list twenty letters.
