@@ -28,6 +28,21 @@ All four are open from the start. SPEC.md describes the High Court.
 
 The owner has settled that a half-picked group isn't saved, that an unreadable case is left out silently, that the clerk needn't prove every case, and that older builds needn't read new saves.
 
+## How far a case has got
+
+Case files and the tab's title give the first status that applies. A whole title is "342 left · High Court, case 2 · The Deodorant Judge".
+
+| When | Its status in Case files | Its title begins |
+|-|-|-|
+| The case is closed | proved, lucky or wrong | Proved, Lucky or Wrong |
+| The notebook shows one explanation left | ready to accuse | Ready to accuse |
+| The nose is spent | out of sniffs | Out of sniffs |
+| Otherwise | open | The count, as in 342 left |
+
+- An open case's row also has the count from the head of its notebook, as in "342 explanations left".
+- A case has a title before it's on file. The title changes when the verdict is written, and follows a change of case, Back and another tab's moves. Looking at a row or a title changes nothing.
+- An open Night Court case has no count at the head of its notebook, and nothing may say whether there's proof. So it has no count here either, and is never "ready to accuse". It's "open", with a title that begins "Open", until it's "out of sniffs".
+
 ## How to play
 
 1. Click volunteers, or type their initials, to send them into the booth. The bar below shows how the group would split the explanations that are left. Aim for half and half: the High Court has 3,420 to start with, and twelve sniffs can tell apart at most 4,096.
