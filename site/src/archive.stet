@@ -3,7 +3,7 @@
 import fields
 import json { Json }
 import ./courts { Court }
-import ./notebook { Sniff, fits, is_proved_by }
+import ./notebook { Sniff, count_fitting, fits, is_proved_by }
 import ./smell { Explanation, Group, Person, Role }
 import ./trial { Case, CaseNumber, Outcome, Trial, culprits_of, last_case_number }
 
@@ -104,7 +104,14 @@ fn CaseFile.accuse(edit self, accusation: Explanation) {
 }
 
 // How a case went, in brief. Its outcome is none while it's open.
-pub data Summary { key case: Case, outcome: Outcome?, sniffs: Size, hints: Size }
+pub data Summary {
+  key case: Case,
+  outcome: Outcome?,
+  sniffs: Size,
+  hints: Size,
+  // The count at the head of an open case's notebook. The Night Court's has none.
+  remaining: Size?,
+}
 
 // This doesn't replay the case, since the list of cases would be slow if it replayed them all.
 pub fn CaseFile.summary(self) -> Summary {
@@ -130,7 +137,9 @@ pub fn CaseFile.summary(self) -> Summary {
     some(_) => some(if is_proved_by(truth, @court, sniffs) { :proved } else { :lucky })
   }
 
-  Summary { case: @case(), outcome, sniffs: sniffs.size, hints: @advised.size }
+  is_counted = @court.is_aided and @accusation is none
+  remaining = if is_counted { some(count_fitting(@court, sniffs)) } else { none }
+  Summary { case: @case(), outcome, sniffs: sniffs.size, hints: @advised.size, remaining }
 }
 
 pub fn CaseFile.hints_left(self) -> Int {

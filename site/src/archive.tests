@@ -61,9 +61,9 @@ test "each court resumes its own latest case, and the same number is another cas
   expect archive.case_to_resume(:small) == small and archive.case_to_resume(:high) == high(2)
   expect archive.case_to_resume(:county) is none
   expect archive.summaries() == [
-    Summary { case: small, outcome: none, sniffs: 0, hints: 1 },
-    Summary { case: county, outcome: :lucky, sniffs: 0, hints: 0 },
-    Summary { case: high(2), outcome: none, sniffs: 1, hints: 0 },
+    Summary { case: small, outcome: none, sniffs: 0, hints: 1, remaining: 168 },
+    Summary { case: county, outcome: :lucky, sniffs: 0, hints: 0, remaining: none },
+    Summary { case: high(2), outcome: none, sniffs: 1, hints: 0, remaining: 342 },
   ]
 }
 
@@ -73,8 +73,8 @@ test "a save from before there were courts has High Court cases, which ended as 
   )
 
   expect archive?.summaries() == some([
-    Summary { case: high(7), outcome: none, sniffs: 1, hints: 0 },
-    Summary { case: high(2), outcome: :lucky, sniffs: 3, hints: 1 },
+    Summary { case: high(7), outcome: none, sniffs: 1, hints: 0, remaining: 3078 },
+    Summary { case: high(2), outcome: :lucky, sniffs: 3, hints: 1, remaining: none },
   ])
 }
 

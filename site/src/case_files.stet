@@ -17,11 +17,17 @@ pub view CaseFiles(on.close) {
     }
     <ul class="files">
       for file in @files {
-        <li>
+        <li class.open={file.outcome is none}>
           <a href={docket.link_to(file.case)} on.click={on.close()}>
             "{file.case.court.title}, case {file.case.number}"
           </a>
           <span class="muted">{effort(file)}</span>
+          if file.remaining is some(count) {
+            <span class="count">
+              {count.with_commas()}
+              if count == 1 { " explanation left" } else { " explanations left" }
+            </span>
+          }
           <b class={file.outcome?.name else "open"}>{file.outcome?.name else "open"}</b>
         </li>
       }

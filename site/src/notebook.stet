@@ -1,7 +1,7 @@
 // The notebook: the sniffs so far, and all that follows from them. It never sees the truth.
 import ./courts { Court }
 import ./percent { percent }
-import ./smell { Explanation, Group, Person, Role, Verdict }
+import ./smell { Explanation, Group, Person, Role, Verdict, volunteer_count }
 
 pub data Sniff { group: Group, verdict: Verdict }
 
@@ -57,6 +57,47 @@ pub fn is_proved_by(explanation: Explanation, court: Court, sniffs: [Sniff]) -> 
   }
 
   court.can_hear(explanation) and sniffs.all(sniff => sniff.agrees_with(explanation))
+}
+
+// The grid's columns, with a bit for each sniff, so that an explanation is tried on all at once.
+type Columns { stood_in: [u16; volunteer_count], stank: u16 }
+
+fn Columns.of(sniffs: [Sniff]) -> Columns {
+  require sniffs.size <= 16
+
+  var columns = Columns { stood_in: [0; volunteer_count], stank: 0 }
+  for at, sniff in sniffs {
+    bit = u16(1) << at
+    if sniff.verdict == :stinks { columns.stank |= bit }
+    for person in 0..volunteer_count {
+      if sniff.group.has(person) { columns.stood_in[person] |= bit }
+    }
+  }
+
+  columns
+}
+
+fn Columns.agree_with(self, explanation: Explanation) -> Bool {
+  with_stinker = @stood_in[explanation.first] | @stood_in[explanation.second]
+  (with_stinker & ~@stood_in[explanation.cologne]) == @stank
+}
+
+// How many explanations a notebook would have left, for when there are many cases to count at once.
+pub fn count_fitting(court: Court, sniffs: [Sniff]) -> Size {
+  require sniffs.size <= court.sniff_limit
+
+  columns = Columns.of(sniffs)
+  var count: Size = 0
+  for first in 0..court.headcount {
+    for second in first + 1..court.headcount {
+      for cologne in 0..court.headcount {
+        if cologne == first or cologne == second { continue }
+        if columns.agree_with(Explanation { first, second, cologne }) { count += 1 }
+      }
+    }
+  }
+
+  count
 }
 
 pub fn Notebook.new(court: Court) -> Notebook {

@@ -88,6 +88,7 @@ test "the counts match a slow model" (
   notebook = notebook_of(sniffs, court: court)
   for done, count in notebook.progress() {
     expect count == slow_count(headcount, sniffs[..done], (_, _, _) => true)
+    expect count_fitting(court, notebook.sniffs[..done]) == count
   }
 
   expect notebook.count_naming(person, :stinker)

@@ -27,6 +27,17 @@ pub fn tally_of(tab: BrowserTab, court: Str) -> List<Text> {
   cells[at + 1..at + 4]
 }
 
+// The rows in Case files, one part after another.
+pub fn listed(tab: BrowserTab) -> List<Text> { tab.texts(css(".files li > *")) }
+
+// The same, from a look at Case files that leaves it closed.
+pub fn look_at_files(tab: BrowserTab) -> List<Text> {
+  tab.click("Case files")
+  parts = listed(tab)
+  tab.click("Close")
+  parts
+}
+
 pub fn pick(tab: BrowserTab, names: Str) {
   for name in names.words() { tab.click(name) }
 }
