@@ -7,10 +7,11 @@
 .files li { display: grid; grid-template-columns: 1fr auto 3.2rem; gap: 0 10px; margin: 0; padding: 9px 4px; border-top: 1px solid var(--rule) }
 .files b { text-align: right }
 
-/* An open case has more to say, so it takes two lines at any width. */
-.files li.open { grid-template-columns: 1fr auto }
+/* An open case takes two lines at any width. Its name and its count share the middle column. */
+.files li.open { grid-template-columns: auto 1fr auto }
+.files li.open a { grid-column: span 2 }
 .files li.open span { order: 1 }
-.files .count { text-align: right }
+.files .count { grid-column: span 2; text-align: right }
 
 @media (width < 640px) {
   .files li { grid-template-columns: 1fr auto }

@@ -4,6 +4,7 @@ import widgets/dialog
 import ./archive { Summary, tally }
 import ./courts { Court }
 import ./docket
+import ./progress { status_of }
 import ./trial { Outcome }
 
 pub view CaseFiles(on.close) {
@@ -17,6 +18,7 @@ pub view CaseFiles(on.close) {
     }
     <ul class="files">
       for file in @files {
+        status = status_of(file)
         <li class.open={file.outcome is none}>
           <a href={docket.link_to(file.case)} on.click={on.close()}>
             "{file.case.court.title}, case {file.case.number}"
@@ -28,7 +30,7 @@ pub view CaseFiles(on.close) {
               if count == 1 { " explanation left" } else { " explanations left" }
             </span>
           }
-          <b class={file.outcome?.name else "open"}>{file.outcome?.name else "open"}</b>
+          <b class={status.name}>{status.label}</b>
         </li>
       }
     </ul>

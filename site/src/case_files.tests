@@ -57,7 +57,9 @@ test "the list says what each case's report says, whatever the save says" {
   tab.reload()
   expect (tab.texts(css(".stamp")).first() else "open") == outcome
   tab.click("Case files")
-  expect tab.texts(css(".files b")) == [outcome]
+
+  // The one case here that's open has its proof.
+  expect tab.texts(css(".files b")) == [if outcome == "open" { "ready to accuse" } else { outcome }]
   expect tab.texts(css(".files .muted")) == ["{effort}, 0 hints"]
   expect tally_of(tab, "High Court")
     == Outcome.all.map(it => "{if it.name == outcome { 1 } else { 0 }}")
