@@ -8,6 +8,7 @@ import ./keys
 import ./masthead { Masthead }
 import ./notebook { Notebook }
 import ./notebook_page { NotebookPage }
+import ./progress { title_of }
 import ./report_sheet { ReportSheet }
 import ./sound
 import ./stage { Stage }
@@ -24,6 +25,7 @@ claim before docket.record(move) {
 claim never uses Storage.set except [docket.record, sound.toggle]
 
 view Page() {
+  <title>{title_of(docket.file.summary())}</title>
   <div class="game light" class.unaided={court.notebook is none} on.keydown={keys.press(event)}>
     <Masthead/>
     <main>

@@ -59,7 +59,7 @@ test "a coin toss gets the same words from the judge, and is then reported as lu
 fn impression(tab: BrowserTab) -> (Text, List<Int>) {
   words = tab.screen().words().list().filter(word => word.size > 1).join(" ")
   shape = ["*", "[class]", ":disabled", "[aria-describedby]", "[data-tip]", aids]
-  (words, shape.map(selector => tab.count(css(selector))))
+  ("{tab.title()} {words}", shape.map(selector => tab.count(css(selector))))
 }
 
 // Plays on from these groups, and notes what the page is like at each step.

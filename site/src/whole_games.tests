@@ -1,8 +1,8 @@
 // Plays whole games by clicking, and reads the page back against a plain model. The model is
-// written from SPEC.md and README.md's table of courts, and shares no code with the game.
+// written from SPEC.md and README.md's tables, and shares no code with the game.
 import random
 import test_tabs { BrowserTab, css }
-import ./playing { name_culprits, open_muted, pick, sniff }
+import ./playing { look_at_files, name_culprits, open_muted, pick, sniff }
 
 with test_tabs
 
@@ -87,6 +87,22 @@ fn expect_notebook(tab: BrowserTab, people: [Text], left: [Trio], has_cards: Boo
     == if left.size <= 6 { left.flat_map(it => it.stinkers + [it.wearer]) } else { [] }
 }
 
+// An open case's title, and its row in Case files after the name and the sniffs.
+fn expect_progress(tab: BrowserTab, sitting: Sitting, left: Int, sniffs: Int) {
+  is_night = sitting == :night
+  (status, news): (Text, Text) = if left == 1 and not is_night {
+    ("ready to accuse", "Ready to accuse")
+  } else if sniffs == sitting.sniffs {
+    ("out of sniffs", "Out of sniffs")
+  } else {
+    ("open", if is_night { "Open" } else { "{left.with_commas()} left" })
+  }
+
+  count = if left == 1 { "1 explanation left" } else { "{left.with_commas()} explanations left" }
+  expect tab.title() == "{news} · {sitting.title} · The Deodorant Judge"
+  expect look_at_files(tab)[2..].join(", ") == if is_night { status } else { "{count}, {status}" }
+}
+
 // Returns the explanations that are left, and the verdicts as the report should show them.
 fn play(tab: BrowserTab, sitting: Sitting, seed: Int, until_left: Int) -> (List<Trio>, List<Text>) {
   (people, truth) = (sitting.people(), sitting.truth())
@@ -103,6 +119,7 @@ fn play(tab: BrowserTab, sitting: Sitting, seed: Int, until_left: Int) -> (List<
     expect tab.texts(css("td.verdict")).last() == if does_stink { "stinks" } else { "passes" }
     expect tab.has_text(css(".speech"), "that settles it") == (left.size == 1 and sitting != :night)
     if sitting != :night { expect_notebook(tab, people, left) }
+    expect_progress(tab, sitting, left.size, verdicts.size)
   }
 
   (left, verdicts)
@@ -162,6 +179,7 @@ fn expect_game(
   if not is_told_of_proof { tab.click(yes) }
   expect_notebook(tab, sitting.people(), left, has_cards: false)
   expect tab.texts(css(".stamp")) == [outcome] and tab.texts(css(".speech strong")) == [headline]
+  expect tab.title().lower_ascii().starts_with("{outcome} · ")
   expect tab.texts(css("td.verdict")) == verdicts
   expect tab.texts(css(".reasons p"))[1].starts_with(match accused {
     :culprits if left.size == 1 => "You proved it in {verdicts.size} sniffs."
