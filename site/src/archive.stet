@@ -119,6 +119,16 @@ pub fn CaseFile.summary(self) -> Summary {
     result.outcome == trial.report()?.outcome and result.sniffs == trial.notebook.sniffs.size
   }
 
+  // An open case has a count just when its own page shows one, and the two are the same.
+  claim if @replay() returns trial {
+    result.remaining
+      == if @accusation is none { trial.full_notebook()?.remaining.size } else { none }
+  }
+
+  claim if @court == :night and @accusation is none {
+    result.outcome is none and result.remaining is none
+  }
+
   claim result.case == @case() and result.hints == @advised.size
 
   truth = culprits_of(@case())

@@ -1,5 +1,6 @@
 // How far a case has got, as its row in Case files and the tab's title say.
-import ./archive { Summary }
+import ./archive { CaseFile, Summary }
+import ./trial { culprits_of }
 
 pub table Status  | label: Str        | headline: Str {
   open            | "open"            | "Open"
@@ -32,4 +33,35 @@ pub fn title_of(file: Summary) -> Text {
   }
 
   "{news} · {file.case.court.title}, case {file.case.number} · The Deodorant Judge"
+}
+
+// The status is the first that applies to the case as its own page has it.
+pub proof fn status_agrees_with_page(file: CaseFile) {
+  claim if file.replay() returns trial and file.summary() returns row {
+    status_of(row) == match trial.report()?.outcome {
+      some(:proved) => Status.proved
+      some(:lucky) => Status.lucky
+      some(:wrong) => Status.wrong
+      none if trial.full_notebook()?.is_solved() else false => Status.ready_to_accuse
+      none if trial.sniffs_left() == 0 => Status.out_of_sniffs
+      none => Status.open
+    }
+  }
+}
+
+// A player who is told that a case is ready never has to guess.
+pub proof fn ready_means_proof(file: CaseFile) {
+  claim if file.replay() returns trial and file.summary() returns row {
+    if status_of(row) == :ready_to_accuse { trial.notebook.proves(culprits_of(file.case())) }
+  }
+}
+
+// However an open Night Court case was played, its row and its title tell only how many sniffs
+// were spent.
+pub proof fn night_gives_nothing_away(file: CaseFile, other: CaseFile) {
+  require file.court == :night and file.accusation is none and other.accusation is none
+  require other.case() == file.case() and other.advised == file.advised
+  claim if file.summary() returns row and other.summary() returns other_row {
+    if row.sniffs == other_row.sniffs { row == other_row and title_of(row) == title_of(other_row) }
+  }
 }
