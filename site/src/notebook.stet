@@ -69,6 +69,8 @@ fn Columns.of(sniffs: [Sniff]) -> Columns {
   var columns = Columns { stood_in: [0; volunteer_count], stank: 0 }
   for at, sniff in sniffs {
     invariant (columns.stank >> at) == 0 and every p: Person { (columns.stood_in[p] >> at) == 0 }
+
+    // The columns stand for the sniffs so far.
     invariant every e: Explanation {
       columns.agree_with(e) == sniffs[..at].all(it => it.agrees_with(e))
     }
