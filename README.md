@@ -78,6 +78,7 @@ These are proved, for every court, every case and any groups.
 **The Night Court**
 
 - The rules hand over the full notebook exactly when the case isn't an open Night Court one. That the page shows no deduction by any other way is only tested.
+- An open case has no count for its row, and neither its status nor its title depends on which groups were sniffed, only on how many.
 - No hint can be taken.
 - A mark is made or rubbed out exactly when the player asks, on one of the court's volunteers, in an open Night Court case. No other move changes it. A mark spends nothing, and never changes which sniffs or accusation are taken.
 
@@ -87,12 +88,14 @@ These are proved, for every court, every case and any groups.
 - A move that the rules allow is written in its case's file. It spends no sniff, hint or accusation but its own. No move drops a case, changes another one in any court, gives back a sniff or a hint, or changes anything in a closed case.
 - A case is charged for at most three hints, and hearing the same one again is free.
 - The list of cases has each case on file once, with the outcome and the number of sniffs that its report has. A court's tally counts just its own cases in that list.
+- The count and the status that a case's row and title are made from are those of its own notebook, nose and report. A closed case has no count. A case that's "ready to accuse" has only the truth left.
 - The case that's picked when a court is chosen is that court's latest if it's open, and otherwise a new one. A new case is in the court that it was asked for, and isn't on file, for as long as there is such a case.
 
 The proofs stop at what's drawn and at the browser's storage. They cover calls that return, and the rules about the dialog and a new case rely on Stet's experimental model of a page. These are only tested:
 
-- That the page shows what those rules give: the grid, the cards, the report and the player's record. Fourteen whole games, in all four courts, are read back against a plain model. How names and numbers are spelled in a sentence, and the report's reasons for its outcome, are tested too.
-- That an open Night Court case reveals nothing. Sniffs that prove the case, and others with the same verdicts that don't, are compared for what the page shows and reads out, up to the question that Accuse asks. The sounds aren't compared, but until the report they depend on the verdict alone.
+- That the page shows what those rules give: the grid, the cards, the report, the player's record and the tab's title. Fourteen whole games, in all four courts, are read back against a plain model. How names and numbers are spelled in a sentence, and the report's reasons for its outcome, are tested too.
+- That an open Night Court case reveals nothing. Sniffs that prove the case, and others with the same verdicts that don't, are compared for what the page and its title show and read out, up to the question that Accuse asks. The sounds aren't compared, but until the report they depend on the verdict alone.
+- The words of a row and a title, that they follow verdicts, Back and other tabs, and that looking at a thousand cases leaves the save as it was. How promptly that list opens was timed by hand, at about 0.2 seconds.
 - Which court and case an address opens, that old links and saves are the High Court's, and the link in a shared result.
 - That the judge's acting gives away nothing but the verdict, that he acts it out only for the group that this tab sent in, and that the clerk gives no advice beyond the three hints.
 - That each move reaches storage and comes back: reloads, Back, two tabs at once, a thousand cases, and storage that's full or damaged. A case whose file can't be read, or names someone who is absent, is left out, the others stay, and the old text is kept in storage under `deodorant-judge.cases.replaced`, if there's room. If no file can be read, as when the save isn't JSON, the list starts afresh, and the text is kept under `deodorant-judge.cases.unread`.
@@ -107,7 +110,7 @@ It's all in site/src, where a view's styles and a module's tests are beside it. 
 
 | Part | Files |
 |-|-|
-| Rules | smell, courts, notebook, trial, clerk, percent, charge and archive |
+| Rules | smell, courts, notebook, trial, clerk, percent, charge, archive and progress |
 | State | docket has the saved case, court has the play, and scene has what's on stage |
 | Words | cast, acting and wording |
 | Drawings | stage, booth, judge and figure |
