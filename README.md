@@ -55,50 +55,54 @@ The report says **proved**, **lucky** or **wrong**. Cases are saved in the brows
 
 ## The rules that it keeps
 
-These are proved, for every court, every case and any groups.
+These are proved, for every court, every case and any groups, except where a rule says otherwise. The proofs are about the game's rules. They don't cover which move a click or a key makes, what's drawn, or whether the browser keeps a save, and they don't rule out a crash or a hang.
 
 **The evidence**
 
 - A group stinks exactly when it has a stinker and lacks the cologne wearer. It counts as masked exactly when it passes with a stinker in it.
 - The culprits are among the court's volunteers, and nobody who is absent is sniffed, accused, suggested by the clerk or listed in the findings.
-- Each verdict is the true one, and a case never has more than its court allows. A sniff is refused only if the nose is spent, the case is closed, or the group is empty or has someone who is absent.
+- Each verdict is the true one, and a case never has more sniffs than its court allows. A sniff is refused only if the nose is spent, the case is closed, or the group is empty or has someone who is absent.
 - The notebook holds exactly the explanations among the court's volunteers that fit every sniff, each of them once.
-- It clears a person exactly when none of those names them, either as a stinker or as the wearer, and exposes them exactly when all give them the same role. So a culprit is never cleared, and nobody is marked as something that they aren't.
-- A person's odds of a role are the share of those explanations that give it to them, to the nearest percent, except that rounding never makes it 0 or 100.
+- It clears a person exactly when no remaining explanation names them, either as a stinker or as the wearer. It calls them a stinker or the wearer exactly when every one does. So a culprit is never cleared, and nobody is marked as something that they aren't.
+- A person's odds of a role are the share of the remaining explanations that give it to them, to the nearest percent, except that rounding never makes it 0 or 100.
 - The forecast counts the remaining explanations under each verdict. Each count in the grid's "Left" column is of the explanations that fit the sniffs up to that row.
 - The clerk has a group to suggest whenever two or more explanations are left, and either verdict on it rules some out.
 
 **The accusation and the report**
 
 - The sentence under a theory says "You have proof" exactly when that theory fits and nothing else does. Otherwise it gives the odds of the guess, or cites the sniffs that the theory doesn't fit.
-- No control makes an accusation unless the notebook has been found to prove those names, or the player has said yes in a dialog. What the dialog says, and that it's about the case that's open, are only tested.
+- No control makes an accusation unless the notebook has been found to prove those names, or the player has said yes in a dialog. What the dialog says is only tested, and so is that the notebook and the dialog are about the case on the screen.
 - The outcome is *proved* when the accusation is right and nothing else fits, *lucky* when it's right and something else fits, and *wrong* otherwise. The other explanation that a lucky report gives does fit. Only the first accusation counts.
-- The clerk is said to have proved a case exactly when her own sniffs, within the court's limit, leave only the truth.
+- The report says that the clerk would have proved the case exactly when her own sniffs, within the court's limit, leave only the truth.
 
 **The Night Court**
 
-- The rules hand over the full notebook exactly when the case isn't an open Night Court one. That the page shows no deduction by any other way is only tested.
+- The notebook's deductions are held back until the accusation, and no other court holds them back. That nothing else on the page gives them away is only tested.
 - An open case has no count for its row, and neither its status nor its title depends on which groups were sniffed, only on how many.
 - No hint can be taken.
 - A mark is made or rubbed out exactly when the player asks, on one of the court's volunteers, in an open Night Court case. No other move changes it. A mark spends nothing, and never changes which sniffs or accusation are taken.
 
 **Saved cases**
 
-- A case's file replays as its moves were made, against the culprits of its court and number. It holds no verdict or outcome, so nothing in a save can make the notebook, the report or the list of cases disagree with those moves.
-- A move that the rules allow is written in its case's file. It spends no sniff, hint or accusation but its own. No move drops a case, changes another one in any court, gives back a sniff or a hint, or changes anything in a closed case.
-- A case is charged for at most three hints, and hearing the same one again is free.
+A case's file is the list of the moves made in it. These rules are about the files that a tab holds. Getting them into the browser's storage is only tested, and can lose moves: see REVIEWS.md.
+
+- Opening a case replays its moves in order, against the culprits of its court and number. Its file holds no verdict or outcome, so nothing in a save can make the notebook, the report or the list of cases disagree with those moves.
+- A move that the rules allow is written in its case's file. It spends only what it's for, so a sniff never costs a hint. No move drops a case, changes another one in any court, gives back a sniff or a hint, or changes anything in a closed case.
+- A case is charged for at most three hints, and hearing the same one again is free. That's proved only for asking again before the next sniff. After a sniff, the clerk charges even if she picks the same group.
 - The list of cases has each case on file once, with the outcome and the number of sniffs that its report has. A court's tally counts just its own cases in that list.
-- The count and the status that a case's row and title are made from are those of its own notebook, nose and report. A closed case has no count. A case that's "ready to accuse" has only the truth left.
-- The case that's picked when a court is chosen is that court's latest if it's open, and otherwise a new one. A new case is in the court that it was asked for, and isn't on file, for as long as there is such a case.
+- A case's row and title take their count and status from its own notebook, nose and report. A closed case has no count. A case that's "ready to accuse" has only the truth left.
+- Choosing a court picks its latest case if that's open, and otherwise a new one. A new case is in the court that was asked for, and hasn't been played, unless all 99,999 have.
 
-The proofs stop at what's drawn and at the browser's storage. They cover calls that return, and the rules about the dialog and a new case rely on Stet's experimental model of a page. These are only tested:
+The proofs about the dialog and a new case rely on Stet's experimental model of a page.
 
-- That the page shows what those rules give: the grid, the cards, the report, the player's record and the tab's title. Fourteen whole games, in all four courts, are read back against a plain model. How names and numbers are spelled in a sentence, and the report's reasons for its outcome, are tested too.
+**What's only tested**
+
+- That each control makes the move that it should, in the case on the screen, and that the page shows what the rules give: the grid, the cards, the report, the player's record and the tab's title. Fourteen whole games, in all four courts, are read back against a plain model. How names and numbers are spelled in a sentence, and the report's reasons for its outcome, are tested too.
 - That an open Night Court case reveals nothing. Sniffs that prove the case, and others with the same verdicts that don't, are compared for what the page and its title show and read out, up to the question that Accuse asks. The sounds aren't compared, but until the report they depend on the verdict alone.
 - The words of a row and a title, that they follow verdicts, Back and other tabs, and that looking at a thousand cases leaves the save as it was. How promptly that list opens was timed by hand, at about 0.2 seconds.
 - Which court and case an address opens, that old links and saves are the High Court's, and the link in a shared result.
 - That the judge's acting gives away nothing but the verdict, that he acts it out only for the group that this tab sent in, and that the clerk gives no advice beyond the three hints.
-- That each move reaches storage and comes back: reloads, Back, two tabs at once, a thousand cases, and storage that's full or damaged. A case whose file can't be read, or names someone who is absent, is left out, the others stay, and the old text is kept in storage under `deodorant-judge.cases.replaced`, if there's room. If no file can be read, as when the save isn't JSON, the list starts afresh, and the text is kept under `deodorant-judge.cases.unread`.
+- That each move reaches storage and comes back: reloads, Back, two tabs at once, a thousand cases, and damaged storage. When storage is full, the game can still be played, but moves aren't saved. A case whose file can't be read, or names someone who is absent, is left out, the others stay, and the old text is kept in storage under `deodorant-judge.cases.replaced`, if there's room. If no file can be read, as when the save isn't JSON, the list starts afresh, and the text is kept under `deodorant-judge.cases.unread`.
 - That a case's culprits never change. A checksum for each court covers all 99,999 numbers, and the High Court's is the one from before there were courts.
 - That each court gives each volunteer each role about equally often, and that two courts give the same number the same cologne wearer only about as often as chance would.
 - That the game can be won: following the clerk at every sniff proves every truth among 8 or 12 volunteers, and at least 95% of the High Court's 3,420. When this was written, it proved 3,404.
