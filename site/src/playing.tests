@@ -65,3 +65,14 @@ pub fn prove_case_two(tab: BrowserTab) {
   tab.click("Accuse")
   wait(1s)
 }
+
+pub const save_warning = "Your changes couldn't be saved on this device."
+
+// Sniffs while storage is full, dismisses the warning, and makes room again.
+pub fn sniff_unsaved(tab: BrowserTab, names: Str) {
+  tab.set_storage_full(true)
+  sniff(tab, names)
+  expect tab.has_text(css("body"), save_warning)
+  tab.click("Dismiss")
+  tab.set_storage_full(false)
+}
