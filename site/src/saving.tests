@@ -1,5 +1,5 @@
 // What becomes of moves that storage didn't take at first.
-import test_tabs { css, wait }
+import test_tabs { BrowserTab, css, open_blank_tab, wait }
 import ./playing {
   look_at_files, open_case_two, open_muted, pick, save_warning, sitting, sniff, sniff_unsaved,
 }
@@ -57,4 +57,104 @@ test "a warning that was dismissed comes back with the next move that can't be s
   tab.click("Ask the clerk (3)")
   expect not tab.has_text(css("body"), save_warning)
   expect look_at_files(open_case_two())[1] == "2 sniffs, 1 hint"
+}
+
+// The rest is a plain model of saving, written from README.md. Two tabs play two Night Court cases,
+// while storage fills and empties.
+
+type Which = Int where 0 <= it <= 1
+type Act = sniff | mark | accuse | reload
+data Step { tab: Which, case: Which, act: Act, is_full: Bool }
+type Steps = List<Step> where it.size <= 8
+
+// Each step uses another volunteer, so that no two moves are alike.
+const volunteers: List<Text> = ["Ada", "Bo", "Cleo", "Dev", "Edie", "Femi", "Gus", "Hana"]
+
+data Played { act: Act, name: Text }
+
+fn open_from_files(tab: BrowserTab, case: Which) {
+  tab.click("Case files")
+  tab.click("Night Court, case {594 + case}")
+}
+
+fn play(tab: BrowserTab, move: Played) {
+  match move.act {
+    :sniff => sniff(tab, move.name)
+    :mark => tab.click("Mark {move.name} not a stinker")
+    :accuse => {
+      tab.click("Name the culprits")
+      pick(tab, "{move.name} Kofi Lola")
+      tab.click("Accuse")
+      tab.click("Accuse them")
+    }
+    :reload => tab.reload()
+  }
+
+  wait(1s)
+}
+
+fn expect_to_show(tab: BrowserTab, moves: [Played]) {
+  expect tab.texts(css(".inked .member"))
+    == moves.filter(it => it.act == :sniff).map(it => "{it.name.first_bytes(1)}")
+  is_closed = moves.any(it => it.act == :accuse)
+  expect (tab.count(css(".stamp")) == 1) == is_closed
+  if not is_closed {
+    expect tab.texts(css(".place:has(.marks [aria-pressed=true]) .name"))
+      == moves.filter(it => it.act == :mark).map(it => copy it.name)
+  }
+}
+
+test "each move is saved or its tab says that it isn't, and no saved move is lost" (steps: Steps) {
+  set_time_limit(120s)
+  files = `{"court":"night","number":594},{"court":"night","number":595}`
+  open_blank_tab().store(:local, "deodorant-judge.cases", `{"files":[` + files + "]}")
+  tabs = [open_muted("/"), open_muted("/")]
+  var saved = List.filled(2, List<Played>()), unsaved = List.filled(2, saved)
+  for at, step in steps {
+    (tab, other) = (tabs[step.tab], tabs[1 - step.tab])
+    move = Played { act: step.act, name: volunteers[at] }
+    is_closed = (saved[step.case] + unsaved[step.tab][step.case]).any(it => it.act == :accuse)
+    if is_closed and step.act != :reload { continue }
+
+    // Going by way of the other case clears any names that were picked before.
+    open_from_files(tab, 1 - step.case)
+    open_from_files(tab, step.case)
+    tab.set_storage_full(step.is_full)
+    play(tab, move)
+    tab.set_storage_full(false)
+    is_warned = tab.has_text(css("body"), save_warning)
+    expect is_warned == (step.is_full and step.act != :reload)
+    if is_warned { tab.click("Dismiss") }
+
+    var dropped = List<Which>()
+    if step.act == :reload {
+      unsaved[step.tab] = [[], []]
+    } else {
+      unsaved[step.tab][step.case].push(move)
+      for case in 0..2 {
+        if step.is_full or unsaved[step.tab][case].is_empty() { continue }
+        saved[case] += replace(edit unsaved[step.tab][case], [])
+        if not replace(edit unsaved[1 - step.tab][case], []).is_empty() { dropped.push(case) }
+      }
+    }
+
+    expect not tab.has_text(css("body"), "dropped")
+    for case in 0..2 {
+      expect other.has_text(css("body"), "Night Court, case {594 + case}") == dropped.has(case)
+    }
+
+    if not dropped.is_empty() { other.click("Dismiss") }
+    expect_to_show(tab, saved[step.case] + unsaved[step.tab][step.case])
+  }
+
+  fresh = open_muted("/")
+  for case in 0..2 {
+    for which, tab in tabs {
+      open_from_files(tab, case)
+      expect_to_show(tab, saved[case] + unsaved[which][case])
+    }
+
+    open_from_files(fresh, case)
+    expect_to_show(fresh, saved[case])
+  }
 }
