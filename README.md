@@ -43,6 +43,20 @@ Case files and the tab's title give the first status that applies. A whole title
 - A case has a title before it's on file. The title changes when the verdict is written, and follows a change of case, Back and another tab's moves. Looking at a row or a title changes nothing.
 - An open Night Court case has no count at the head of its notebook, and nothing may say whether there's proof. So it has no count here either, and is never "ready to accuse". It's "open", with a title that begins "Open", until it's "out of sniffs".
 
+## Saving
+
+Each move is saved in the browser as it's made, and shows in every open tab.
+
+- When storage is full or blocked, the game can still be played. Each move that can't be saved brings up "Your changes couldn't be saved on this device", which stays until it's dismissed or a save works.
+- Once there's room, a tab's next move saves all that was played in it since it was loaded, and keeps what other tabs have saved. The cases that it saves then count as the latest.
+- **If two tabs have moved in the same case, the one that saves first wins.** The other tab drops all its unsaved moves in that case, says so until that's dismissed, and plays on from the saved ones.
+
+The owner has settled these limits:
+
+- A browser that's killed may lose about its last minute of moves.
+- Two tabs that save at the same instant may lose a move.
+- A save that's cut short starts the list afresh.
+
 ## How to play
 
 1. Click volunteers, or type their initials, to send them into the booth. The bar below shows how the group would split the explanations that are left. Aim for half and half: the High Court has 3,420 to start with, and twelve sniffs can tell apart at most 4,096.
@@ -84,10 +98,11 @@ These are proved, for every court, every case and any groups, except where a rul
 
 **Saved cases**
 
-A case's file is the list of the moves made in it. These rules are about the files that a tab holds. Getting them into the browser's storage is only tested, and can lose moves: see REVIEWS.md.
+A case's file is the list of the moves made in it. These rules are about the files that a tab holds. Getting them into the browser's storage is only tested, and has the limits under Saving.
 
 - Opening a case replays its moves in order, against the culprits of its court and number. Its file holds no verdict or outcome, so nothing in a save can make the notebook, the report or the list of cases disagree with those moves.
 - A move that the rules allow is written in its case's file. It spends only what it's for, so a sniff never costs a hint. No move drops a case, changes another one in any court, gives back a sniff or a hint, or changes anything in a closed case.
+- When a tab takes in what storage holds, it has every saved case just as it's saved, but for its own unsaved moves. It keeps those unless storage has some other file for their case than they were made in, and it lists a case for the warning exactly when they're gone. That it does this before each save, and shows the warning, is only tested.
 - A case is charged for at most three hints, and hearing the same one again is free. That's proved only for asking again before the next sniff. After a sniff, the clerk charges even if she picks the same group.
 - The list of cases has each case on file once, with the outcome and the number of sniffs that its report has. A court's tally counts just its own cases in that list.
 - A case's row and title take their count and status from its own notebook, nose and report. A closed case has no count. A case that's "ready to accuse" has only the truth left.
@@ -102,7 +117,7 @@ The proofs about the dialog and a new case rely on Stet's experimental model of 
 - The words of a row and a title, that they follow verdicts, Back and other tabs, and that looking at a thousand cases leaves the save as it was. How promptly that list opens was timed by hand, at about 0.2 seconds.
 - Which court and case an address opens, that old links and saves are the High Court's, and the link in a shared result.
 - That the judge's acting gives away nothing but the verdict, that he acts it out only for the group that this tab sent in, and that the clerk gives no advice beyond the three hints.
-- That each move reaches storage and comes back: reloads, Back, two tabs at once, a thousand cases, and damaged storage. When storage is full, the game can still be played, but moves aren't saved. A case whose file can't be read, or names someone who is absent, is left out, the others stay, and the old text is kept in storage under `deodorant-judge.cases.replaced`, if there's room. If no file can be read, as when the save isn't JSON, the list starts afresh, and the text is kept under `deodorant-judge.cases.unread`.
+- That each move reaches storage and comes back: reloads, Back, two tabs at once, a thousand cases, and damaged storage. Drawn games in two tabs, with storage that fills and empties, are compared with a plain model for what's shown, saved and warned of. A case whose file can't be read, or names someone who is absent, is left out, the others stay, and the old text is kept in storage under `deodorant-judge.cases.replaced`, if there's room. If no file can be read, as when the save isn't JSON, the list starts afresh, and the text is kept under `deodorant-judge.cases.unread`.
 - That a case's culprits never change. A checksum for each court covers all 99,999 numbers, and the High Court's is the one from before there were courts.
 - That each court gives each volunteer each role about equally often, and that two courts give the same number the same cologne wearer only about as often as chance would.
 - That the game can be won: following the clerk at every sniff proves every truth among 8 or 12 volunteers, and at least 95% of the High Court's 3,420. When this was written, it proved 3,404.
@@ -110,11 +125,11 @@ The proofs about the dialog and a new case rely on Stet's experimental model of 
 
 ## The code
 
-It's all in site/src, where a view's styles and a module's tests are beside it. The plain model of a whole game is in whole_games.tests, and the Night Court's secrecy is tested in night_court.tests.
+It's all in site/src, where a view's styles and a module's tests are beside it. The plain model of a whole game is in whole_games.tests, that of saving is in saving.tests, and the Night Court's secrecy is tested in night_court.tests.
 
 | Part | Files |
 |-|-|
-| Rules | smell, courts, notebook, trial, clerk, percent, charge, archive and progress |
+| Rules | smell, courts, notebook, trial, clerk, percent, charge, archive, shelf and progress |
 | State | docket has the saved case, court has the play, and scene has what's on stage |
 | Words | cast, acting and wording |
 | Drawings | stage, booth, judge and figure |
@@ -122,4 +137,4 @@ It's all in site/src, where a view's styles and a module's tests are beside it. 
 
 To check it, run `stet prove --thorough`, and then `stet test --thorough --scripts`.
 
-The page uses Stet's look, icons, dialogs, tabs, tooltips, toasts and shortcuts, and extra/data_table for the tallies. The courts are offered in a dialog and not in one of widgets/menus, since each has a few lines to read on a phone, and a dialog keeps typed letters from picking volunteers. The notebook's grid isn't an extra/data_table, because as many as 23 columns have to fit a phone side by side for the overlaps to show. That table's columns can't be set below 48 pixels, and there's nothing here to sort or filter. The help gives the keys in a sentence, since the shortcuts' own sheet would list twenty letters.
+The page uses Stet's look, icons, dialogs, tabs, tooltips, toasts and shortcuts, and extra/data_table for the tallies. The courts are offered in a dialog and not in one of widgets/menus, since each has a few lines to read on a phone, and a dialog keeps typed letters from picking volunteers. The notebook's grid isn't an extra/data_table, because as many as 23 columns have to fit a phone side by side for the overlaps to show. That table's columns can't be set below 48 pixels, and there's nothing here to sort or filter. The warning of a failed save isn't a toast, since the page can't take a plain toast down once a save works. The help gives the keys in a sentence, since the shortcuts' own sheet would list twenty letters.

@@ -45,6 +45,23 @@ dialog { background: var(--paper); color: var(--ink) }
 dialog p { color: inherit }
 dialog h2 { font: 700 1.6rem var(--font-heading) }
 
+.save-warning {
+  position: fixed;
+  inset: auto 16px 16px;
+  z-index: 1;
+  display: flex;
+  align-items: center;
+  gap: 16px;
+  width: fit-content;
+  margin: 0 auto;
+  padding: 10px 16px;
+  border-radius: 10px;
+  background: var(--ink);
+  box-shadow: 0 6px 24px #0005;
+  color: var(--paper);
+}
+.save-warning button { flex: none; color: inherit; text-decoration: underline }
+
 /* The bar stays in reach when the window is too short for the whole courtroom. */
 .action-bar {
   position: sticky;

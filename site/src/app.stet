@@ -39,6 +39,12 @@ view Page() {
       </div>
       <NotebookPage/>
     </main>
+    if docket.is_warning {
+      <p class="save-warning" role="alert">
+        <span>"Your changes couldn't be saved on this device."</span>
+        <button class="plain" on.click={docket.dismiss_warning()}>"Dismiss"</button>
+      </p>
+    }
     <ConfirmDialog/>
     <ToastList/>
     <Tooltips/>

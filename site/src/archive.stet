@@ -190,7 +190,7 @@ fn CaseFile.set_mark(edit self, mark: Mark, is_on: Bool) {
 // Everything that a player can do to a file.
 pub type Move = sniff(Group) | hint | accuse(Explanation) | mark(Mark, is_on: Bool)
 
-fn CaseFile.after(self, move: Move) -> CaseFile {
+pub fn CaseFile.after(self, move: Move) -> CaseFile {
   claim result.case() == @case() and carries_on(self, result)
 
   // The move is written down, unless the rules refuse it.
@@ -247,7 +247,7 @@ pub proof fn marks_restrict_nothing(file: CaseFile, move: Move) {
 }
 
 // No sniff or hint is given back, and an accusation closes the case for good.
-spec fn carries_on(was: CaseFile, now: CaseFile) -> Bool {
+pub spec fn carries_on(was: CaseFile, now: CaseFile) -> Bool {
   now.groups.starts_with(was.groups)
     and now.advised.starts_with(was.advised)
     and (was.accusation is none or now == was)
@@ -300,6 +300,20 @@ pub fn Archive.update(edit self, case: Case, move: Move) {
   file = @file(case).after(move)
   @files.retain(other => other.case() != case)
   @files.push(file)
+}
+
+// This archive, but with the other's files for these cases, which then count as the latest.
+pub fn Archive.with_files_of(self, other: Archive, cases: [Case]) -> Archive {
+  claim every case: Case {
+    if cases.has(case) {
+      result.has(case) == other.has(case) and result.file(case) == other.file(case)
+    } else {
+      result.has(case) == @has(case) and result.file(case) == @file(case)
+    }
+  }
+
+  kept = @files.filter(file => not cases.has(file.case()))
+  Archive { files: kept + other.files.filter(file => cases.has(file.case())) }
 }
 
 // The player's record, with the latest case first.

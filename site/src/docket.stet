@@ -1,12 +1,25 @@
 // Which case is open, and its saved file. The address names the case, so that it can be shared.
 import router
 import storage
+import widgets/toasts
 import ./archive { Archive, Move, read_archive }
 import ./courts { Court }
+import ./shelf { Shelf }
 import ./trial { Case, CaseNumber, last_case_number }
 
-live saved = storage.slot("deodorant-judge.cases", Archive(), from_text: read_archive)
-pub live archive = @saved.value
+const storage_key = "deodorant-judge.cases"
+
+// A slot whose save has failed stops hearing other tabs, so the one that listens never saves.
+live reader =
+  storage.slot(storage_key, Archive(), from_text: read_archive, on.outside_change: catch_up())
+
+live writer = storage.slot(storage_key, Archive(), from_text: read_archive, shows_notice: false)
+
+var shelf = Shelf(@reader.value)
+pub live archive = @shelf.archive
+
+// A slot's own notice stays away once it's dismissed, however many more moves go unsaved.
+pub var is_warning = false
 
 // A link from before there were courts names none.
 live linked_court = Court.from_name(router.query("court") else "") else Court.high
@@ -58,8 +71,26 @@ pub fn choose(chosen: Court) { router.push(link_to(case_in(chosen))) }
 
 pub fn open_new_case() { router.push(link_to(unplayed_case(@court))) }
 
-// The move is made in the newest saved file, so that one from another tab isn't lost.
-pub fn record(move: Move) {
-  open_case = @case
-  @saved.change(it => it.update(open_case, move))
+fn catch_up() {
+  @reader.read_again()
+  dropped = @shelf.take_in(@reader.value)
+  if dropped.is_empty() { return }
+  cases = dropped.map(it => "{it.court.title}, case {it.number}").join(" and in ")
+  toasts.show(
+    "Another tab has moved in {cases}, so the moves that this tab couldn't save there were dropped.",
+    kind: :warning,
+    duration: 0s,
+  )
 }
+
+// The move is made in the newest saved file, so that one from another tab isn't lost. Any earlier
+// moves that couldn't be saved go with it.
+pub fn record(move: Move) {
+  catch_up()
+  @shelf.play(@case, move)
+  @writer.set(@archive)
+  @is_warning = @writer.has_failed
+  catch_up()
+}
+
+pub fn dismiss_warning() { @is_warning = false }

@@ -1,7 +1,8 @@
 // What becomes of moves that storage didn't take at first.
 import test_tabs { BrowserTab, css, open_blank_tab, wait }
 import ./playing {
-  look_at_files, open_case_two, open_muted, pick, save_warning, sitting, sniff, sniff_unsaved,
+  look_at_files, night_case, open_case_two, open_muted, pick, save_warning, sitting, sniff,
+  sniff_unsaved,
 }
 
 with test_tabs
@@ -59,6 +60,31 @@ test "a warning that was dismissed comes back with the next move that can't be s
   expect look_at_files(open_case_two())[1] == "2 sniffs, 1 hint"
 }
 
+test "a tab that didn't hear another's save still doesn't write over it" {
+  tab = open_case_two()
+  sniff_unsaved(tab, "Otto")
+  others = `{"files":[{"number":2,"groups":[[0]]},{"number":3,"groups":[[0]]}]}`
+  tab.store(:local, "deodorant-judge.cases", others, is_heard: false)
+  sniff(tab, "Bo")
+  expect tab.has_text(css("body"), "dropped")
+  fresh = open_case_two()
+  expect fresh.texts(css(".member")) == ["A", "B"]
+  expect look_at_files(fresh).has("High Court, case 3")
+}
+
+test "unsaved moves outlast a save that's cleared or cut short, and even a free hint saves them" {
+  tab = open_case_two()
+  sniff(tab, "Cleo")
+  tab.set_storage_full(true)
+  tab.click("Ask the clerk (3)")
+  tab.set_storage_full(false)
+  text: Text? = each(none, some(`{"files":[{"numb`))
+  tab.store(:local, "deodorant-judge.cases", text)
+  tab.click("Ask the clerk (2)")
+  expect look_at_files(open_case_two())[1] == "1 sniff, 1 hint"
+  expect tab.stored(:local, "deodorant-judge.cases.unread") == text
+}
+
 // The rest is a plain model of saving, written from README.md. Two tabs play two Night Court cases,
 // while storage fills and empties.
 
@@ -72,9 +98,18 @@ const volunteers: List<Text> = ["Ada", "Bo", "Cleo", "Dev", "Edie", "Femi", "Gus
 
 data Played { act: Act, name: Text }
 
-fn open_from_files(tab: BrowserTab, case: Which) {
+// The tab has the first case behind it, so it can change cases without a reload.
+fn open_both_cases() -> BrowserTab {
+  tab = open_muted(night_case)
+  tab.set_frame_rate(4)
   tab.click("Case files")
-  tab.click("Night Court, case {594 + case}")
+  tab.click("Night Court, case 595")
+  tab
+}
+
+fn turn_to(tab: BrowserTab, case: Which) {
+  if tab.address().ends_with("{594 + case}") { return }
+  if case == 0 { tab.back() } else { tab.forward() }
 }
 
 fn play(tab: BrowserTab, move: Played) {
@@ -108,7 +143,7 @@ test "each move is saved or its tab says that it isn't, and no saved move is los
   set_time_limit(120s)
   files = `{"court":"night","number":594},{"court":"night","number":595}`
   open_blank_tab().store(:local, "deodorant-judge.cases", `{"files":[` + files + "]}")
-  tabs = [open_muted("/"), open_muted("/")]
+  tabs = [open_both_cases(), open_both_cases()]
   var saved = List.filled(2, List<Played>()), unsaved = List.filled(2, saved)
   for at, step in steps {
     (tab, other) = (tabs[step.tab], tabs[1 - step.tab])
@@ -117,8 +152,8 @@ test "each move is saved or its tab says that it isn't, and no saved move is los
     if is_closed and step.act != :reload { continue }
 
     // Going by way of the other case clears any names that were picked before.
-    open_from_files(tab, 1 - step.case)
-    open_from_files(tab, step.case)
+    turn_to(tab, 1 - step.case)
+    turn_to(tab, step.case)
     tab.set_storage_full(step.is_full)
     play(tab, move)
     tab.set_storage_full(false)
@@ -147,14 +182,14 @@ test "each move is saved or its tab says that it isn't, and no saved move is los
     expect_to_show(tab, saved[step.case] + unsaved[step.tab][step.case])
   }
 
-  fresh = open_muted("/")
+  fresh = open_both_cases()
   for case in 0..2 {
     for which, tab in tabs {
-      open_from_files(tab, case)
+      turn_to(tab, case)
       expect_to_show(tab, saved[case] + unsaved[which][case])
     }
 
-    open_from_files(fresh, case)
+    turn_to(fresh, case)
     expect_to_show(fresh, saved[case])
   }
 }
