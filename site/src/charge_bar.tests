@@ -1,5 +1,7 @@
 import test_tabs { BrowserTab, css, wait }
-import ./playing { name_culprits, open_case_two, pick, sniff }
+import ./playing {
+  guess, look_at_files, name_culprits, night_case, open_case_two, open_muted, pick, sitting, sniff,
+}
 
 with test_tabs
 
@@ -104,4 +106,48 @@ test "the accusation can't be opened in the middle of a sniff" {
   tab.click("Name the culprits")
   wait(2s)
   expect tab.is_visible("Sniff") and not tab.is_visible("Accuse")
+}
+
+// Leaves the question before an accusation up, on names that a sniff of Cleo rules out.
+fn ask_question(tab: BrowserTab) {
+  name_culprits(tab, "Ada Bo Cleo")
+  tab.click("Accuse")
+  expect tab.is_visible("Not yet")
+}
+
+test "the question stays through another tab's hint, and goes at its sniff" {
+  (one, other) = (open_case_two(), open_case_two())
+  ask_question(one)
+  other.click("Ask the clerk (3)")
+  wait(1s)
+  expect one.is_visible("Accuse without proof?")
+  other.click("Empty the booth")
+  sniff(other, "Cleo")
+  expect not one.is_visible("Accuse without proof?") and one.count(css(".stamp")) == 0
+  expect one.texts(css(".seat strong")) == ["Ada", "Bo", "Cleo"]
+  expect assessed(one) == "That can't be right: it doesn't fit sniff 1."
+}
+
+test "the Night Court's question stays through another tab's mark, and goes at its sniff" {
+  (one, other) = (open_muted(night_case), open_muted(night_case))
+  ask_question(one)
+  other.click("Mark Ada not a stinker")
+  wait(1s)
+  expect one.is_visible("Is that your final answer?")
+  sniff(other, "Cleo")
+  expect not one.is_visible("Is that your final answer?") and one.count(css(".stamp")) == 0
+  expect one.texts(css(".seat strong")) == ["Ada", "Bo", "Cleo"]
+}
+
+test "the question goes when another tab closes the case, which then stays in its place on file" {
+  (one, other) = (open_case_two(), open_case_two())
+  ask_question(one)
+  guess(other, "Dev Edie Femi")
+  other.visit("/?case=3")
+  sniff(other, "Ada")
+  expect one.texts(css(".stamp")) == ["wrong"] and not one.is_visible("Not yet")
+  expect look_at_files(one).first() == "High Court, case 3"
+  one.click("High Court. Choose another court")
+  one.click("High Court")
+  expect sitting(one) == "High Court, Case 3"
 }
