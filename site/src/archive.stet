@@ -295,7 +295,13 @@ pub fn Archive.file(self, case: Case) -> CaseFile {
 pub fn Archive.update(edit self, case: Case, move: Move) {
   claim @file(case) == (old self).file(case).after(move)
   claim every other: Case { other == case or @file(other) == (old self).file(other) }
-  claim @files == (old @files).filter(file => file.case() != case) + [@file(case)]
+
+  // An open case becomes the latest, and a closed one keeps its place.
+  claim @files == if (old self).file(case).accusation is none {
+    (old @files).filter(file => file.case() != case) + [@file(case)]
+  } else {
+    old @files
+  }
 
   file = @file(case).after(move)
   @files.retain(other => other.case() != case)
