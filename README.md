@@ -61,7 +61,7 @@ The owner has settled these limits:
 
 1. Click volunteers, or type their initials, to send them into the booth. The bar below shows how the group would split the explanations that are left. Aim for half and half: the High Court has 3,420 to start with, and twelve sniffs can tell apart at most 4,096.
 2. Press **Sniff**. The notebook records the verdict, and updates everyone's odds. A row's number puts that group back in the booth. Three times in a case, the clerk will pick a group for you.
-3. Under **Name the culprits**, pick two stinkers and the cologne wearer, and accuse them. You can do that at any time, but only once.
+3. Under **Name the culprits**, pick two stinkers and the cologne wearer, and accuse them. You can do that at any time, but only once. Without proof, you're asked whether you're sure. That question goes away, accusing nobody, if another tab sniffs in the case or closes it, and after a sniff the names stay picked. A hint, a pencil mark or a move in another case leaves it up.
 
 The button beside the title changes the court. In the Night Court there are no odds, forecast or clerk. The two buttons under a volunteer make a pencil mark or rub it out, and so does typing 1 (not a stinker) or 2 (not the cologne) and then an initial. The marks are listed in the notebook once the case is closed.
 
@@ -85,7 +85,7 @@ These are proved, for every court, every case and any groups, except where a rul
 **The accusation and the report**
 
 - The sentence under a theory says "You have proof" exactly when that theory fits and nothing else does. Otherwise it gives the odds of the guess, or cites the sniffs that the theory doesn't fit.
-- No control makes an accusation unless the notebook has been found to prove those names, or the player has said yes in a dialog. What the dialog says is only tested, and so is that the notebook and the dialog are about the case on the screen.
+- No control makes an accusation unless the notebook has been found to prove those names, or the player has said yes in a dialog. What the dialog says is only tested. So is that the notebook and the dialog are about the case on the screen, and that the dialog goes when the notebook changes.
 - The outcome is *proved* when the accusation is right and nothing else fits, *lucky* when it's right and something else fits, and *wrong* otherwise. The other explanation that a lucky report gives does fit. Only the first accusation counts.
 - The report says that the clerk would have proved the case exactly when her own sniffs, within the court's limit, leave only the truth.
 
@@ -101,7 +101,7 @@ These are proved, for every court, every case and any groups, except where a rul
 A case's file is the list of the moves made in it. These rules are about the files that a tab holds. Getting them into the browser's storage is only tested, and has the limits under Saving.
 
 - Opening a case replays its moves in order, against the culprits of its court and number. Its file holds no verdict or outcome, so nothing in a save can make the notebook, the report or the list of cases disagree with those moves.
-- A move that the rules allow is written in its case's file. It spends only what it's for, so a sniff never costs a hint. No move drops a case, changes another one in any court, gives back a sniff or a hint, or changes anything in a closed case.
+- A move that the rules allow is written in its case's file. It spends only what it's for, so a sniff never costs a hint. No move drops a case, changes another one in any court, gives back a sniff or a hint, or changes anything in a closed case, even its place in the list.
 - When a tab takes in what storage holds, it has every saved case just as it's saved, but for its own unsaved moves. It keeps those unless storage has some other file for their case than they were made in, and it lists a case for the warning exactly when they're gone. That it does this before each save, and shows the warning, is only tested.
 - A case is charged for at most three hints, and hearing the same one again is free. That's proved only for asking again before the next sniff. After a sniff, the clerk charges even if she picks the same group.
 - The list of cases has each case on file once, with the outcome and the number of sniffs that its report has. A court's tally counts just its own cases in that list.

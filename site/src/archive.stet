@@ -297,13 +297,15 @@ pub fn Archive.update(edit self, case: Case, move: Move) {
   claim every other: Case { other == case or @file(other) == (old self).file(other) }
 
   // An open case becomes the latest, and a closed one keeps its place.
-  claim @files == if (old self).file(case).accusation is none {
-    (old @files).filter(file => file.case() != case) + [@file(case)]
-  } else {
-    old @files
-  }
+  claim @files
+    == if (old self).file(case).accusation is none {
+      (old @files).filter(file => file.case() != case) + [@file(case)]
+    } else {
+      old @files
+    }
 
   file = @file(case).after(move)
+  if @file(case).accusation is not none { return }
   @files.retain(other => other.case() != case)
   @files.push(file)
 }

@@ -52,6 +52,8 @@ action accuse() {
   skip if running
 
   theory = court.theory else return
+  seen = court.sniffs
+  if not court.is_still_open_with(seen) { return }
   is_sure = match court.notebook {
     some(notebook) if notebook.proves(theory) => true
     some(notebook) => await dialog.confirm(
@@ -68,5 +70,12 @@ action accuse() {
     )
   }
 
-  if is_sure { court.accuse(theory) }
+  if is_sure and court.is_still_open_with(seen) { court.accuse(theory) }
+}
+
+// The question was about the notebook as it stood, and goes with the action that asked it.
+task withdraw_question {
+  restart on court.sniffs, court.report
+
+  accuse.stop()
 }

@@ -3,6 +3,7 @@ import ./archive { Mark }
 import ./charge { Charge, Seat }
 import ./clerk
 import ./docket
+import ./notebook { Sniff }
 import ./smell { Explanation, Group, Person }
 import ./sound
 
@@ -112,6 +113,12 @@ pub fn adopt(explanation: Explanation) {
   if @is_locked { return }
   switch_to(:accusing)
   @charge = Charge.of(explanation)
+}
+
+// Whether the case is still open with just these sniffs, whatever other tabs have done.
+pub fn is_still_open_with(seen: [Sniff]) -> Bool {
+  docket.catch_up()
+  @report is none and @sniffs == seen
 }
 
 pub fn accuse(accusation: Explanation) {

@@ -71,7 +71,8 @@ pub fn choose(chosen: Court) { router.push(link_to(case_in(chosen))) }
 
 pub fn open_new_case() { router.push(link_to(unplayed_case(@court))) }
 
-fn catch_up() {
+// Takes in what other tabs have saved, even if this one was frozen and didn't hear of it.
+pub fn catch_up() {
   @reader.read_again()
   dropped = @shelf.take_in(@reader.value)
   if dropped.is_empty() { return }

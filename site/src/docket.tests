@@ -109,7 +109,7 @@ test "a second tab can't overturn an accusation" {
   name_culprits(other, "Cleo Otto Femi")
   other.click("Accuse")
   guess(one, "Ada Bo Cleo")
-  if other.is_visible("Accuse anyway") { other.click("Accuse anyway") }
+  expect not other.is_visible("Accuse anyway")
   expect one.texts(css(".stamp")) == ["wrong"] and other.texts(css(".stamp")) == ["wrong"]
 }
 
