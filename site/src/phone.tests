@@ -1,0 +1,40 @@
+// What can be seen on a small touch screen.
+import test_tabs { BrowserTab, css, open_blank_tab, wait }
+import ./playing { name_culprits, pick, sniff }
+
+with test_tabs
+
+fn open_on_phone(address: Str, width: Int, height: Int) -> BrowserTab {
+  tab = open_blank_tab()
+  tab.add_touch_screen()
+  tab.resize(width, height)
+  tab.visit(address)
+  tab
+}
+
+// The judge, his words, the volunteers and the bar are whole, each below the last, with the page
+// at its top.
+fn expect_court_in_view(tab: BrowserTab, volunteers: Int, height: Int) {
+  wait(1s)
+  expect tab.bounding_box(css(".masthead")).y == 0.0
+  (stage, speech) = (tab.bounding_box(css(".stage")), tab.bounding_box(css(".speech")))
+  expect stage.height >= 70.0 and stage.y + stage.height <= speech.y
+  bar = tab.bounding_box(css(".action-bar"))
+  places = tab.bounding_boxes(css(".place"))
+  expect places.size == volunteers
+  expect places.all(it => it.y >= speech.y + speech.height and it.y + it.height <= bar.y)
+  expect bar.y + bar.height <= F64(height)
+  expect not tab.overflows_horizontally(css("html"))
+}
+
+test "at 390 by 664, the bar hides none of the High Court's twenty" {
+  set_time_limit(120s)
+  tab = open_on_phone("/?case=2", 390, 664)
+  expect_court_in_view(tab, 20, 664)
+  pick(tab, "Cleo")
+  expect_court_in_view(tab, 20, 664)
+  sniff(tab, "")
+  expect_court_in_view(tab, 20, 664)
+  name_culprits(tab, "Ada Bo Cleo")
+  expect_court_in_view(tab, 20, 664)
+}
