@@ -1,5 +1,6 @@
 // What can be seen on a small touch screen.
 import test_tabs { BrowserTab, css, open_blank_tab, wait }
+import ./courts { Court }
 import ./playing { name_culprits, pick, sniff }
 
 with test_tabs
@@ -37,4 +38,28 @@ test "at 390 by 664, the bar hides none of the High Court's twenty" {
   expect_court_in_view(tab, 20, 664)
   name_culprits(tab, "Ada Bo Cleo")
   expect_court_in_view(tab, 20, 664)
+}
+
+test "every court fits a phone of that size or larger, from the first sniff to the last" {
+  set_time_limit(120s)
+  court = each(Court.all)
+  (width, height) = each((390, 664), (390, 740), (412, 700), (430, 664), (430, 830), (600, 664))
+  tab = open_on_phone("/?court={court.name}&case=99999", width, height)
+  expect_court_in_view(tab, court.headcount, height)
+  sniff(tab, "Ada")
+  expect_court_in_view(tab, court.headcount, height)
+
+  // A group that's sure of its verdict has the longest forecast.
+  pick(tab, "Ada")
+  expect_court_in_view(tab, court.headcount, height)
+
+  // Names that don't fit any of the sniffs have the longest assessment.
+  groups = List.filled(court.sniff_limit - 1, "[0]").join(",")
+  file = `{"court":"` + court.name + `","number":99999,"groups":[` + groups + "]}"
+  tab.store(:local, "deodorant-judge.cases", `{"files":[` + file + "]}")
+  sniff(tab, "")
+  expect_court_in_view(tab, court.headcount, height)
+  pick(tab, if tab.has_text(css(".inked"), "passes") { "Ada Bo Cleo" } else { "Bo Cleo Ada" })
+  expect court == :night or tab.has_text(css(".assessment"), "doesn't fit sniffs 1, 2, 3")
+  expect_court_in_view(tab, court.headcount, height)
 }
