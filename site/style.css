@@ -99,6 +99,23 @@ dialog h2 { font: 700 1.6rem var(--font-heading) }
   .game { padding: 0 6px 12px }
 }
 
+/* On a phone, the stage gets the height that the masthead, the speech and the desk leave over. */
+.game:has(.lineup) { --beside-stage: 522px }
+.game:has(.lineup.of-20) { --beside-stage: 610px }
+
+/* With three rows of volunteers, a short phone has to save some height on each part. */
+@media (width < 640px) and (height < 740px) {
+  .game:has(.lineup.of-20) {
+    --beside-stage: 556px;
+
+    .speech { min-height: 4rem; padding-block: 2px; font-size: 0.82rem; line-height: 1.15 }
+    .speech strong { font-size: 1rem }
+    .desk { padding-top: 0 }
+    .desk [role="tab"] { height: 36px; min-height: 0 }
+    .lineup .portrait { height: 38px }
+  }
+}
+
 /* The pencil's buttons are taller than the odds that they replace. */
 .game.unaided .lineup .portrait { height: clamp(36px, 8vh - 8px, 72px) }
 

@@ -33,7 +33,7 @@
 .speech strong { flex: none; color: var(--brass); font-size: 1.35rem }
 
 @media (width < 640px) {
-  .stage { max-height: none }
+  .stage { max-height: max(90px, 100svh - var(--beside-stage, 0px)) }
   .speech { gap: 10px; min-height: 5rem; padding: 4px 12px; font-size: 0.92rem; line-height: 1.2 }
   .speech strong { max-width: 5.6rem; font-size: 1.1rem }
 }
