@@ -1,5 +1,5 @@
-import test_tabs { css }
-import ./playing { guess, open_case_two, pick, prove_case_two, sniff }
+import test_tabs { BrowserTab, css }
+import ./playing { guess, look_at_files, open_case_two, pick, prove_case_two, sniff }
 
 with test_tabs
 
@@ -47,6 +47,49 @@ test "the clerk advises on three sniffs, and repeats herself for free" {
   }
 
   expect tab.is_disabled("Ask the clerk (0)")
+}
+
+// Returns the initials of the clerk's group, and leaves the booth empty.
+fn ask_clerk(tab: BrowserTab, hints_left: Int) -> Text {
+  tab.click("Ask the clerk ({hints_left})")
+  initials = tab.texts(css(".penciled .member")).join("")
+  tab.click("Empty the booth")
+  initials
+}
+
+test "a hint is free again until a sniff rules something out, and then it's new" {
+  tab = open_case_two()
+  sniff(tab, "Cleo")
+  expect ask_clerk(tab, 3) == "ABCDEFGHIJ"
+  tab.click("Reuse group 1")
+  sniff(tab, "")
+  tab.reload()
+  expect ask_clerk(tab, 2) == "ABCDEFGHIJ" and look_at_files(tab)[1] == "2 sniffs, 1 hint"
+  sniff(tab, "Otto")
+  expect tab.texts(css(".remaining strong")) == ["18"]
+  expect ask_clerk(tab, 2) == "ABCDEFGHIJ" and look_at_files(tab)[1] == "3 sniffs, 2 hints"
+}
+
+test "with no hints left, the third can be heard again until a sniff rules something out" {
+  tab = open_case_two()
+  for (hints_left, name) in [(3, "Cleo"), (2, "Otto")] {
+    _ = ask_clerk(tab, hints_left)
+    sniff(tab, name)
+  }
+
+  third = ask_clerk(tab, 1)
+  sniff(tab, "Cleo")
+  expect tab.is_enabled("Ask the clerk (0)")
+  expect ask_clerk(tab, 0) == third and look_at_files(tab)[1] == "3 sniffs, 3 hints"
+  sniff(tab, "Ada Cleo")
+  expect tab.texts(css(".remaining strong")) == ["17"] and tab.is_disabled("Ask the clerk (0)")
+}
+
+test "a hint that a saved case was charged twice for stays charged, but isn't a third time" {
+  tab = open_case_two()
+  file = `{"number":2,"groups":[[2],[2],[2]],"advised":[1,2]}`
+  tab.store(:local, "deodorant-judge.cases", `{"files":[` + file + "]}")
+  expect ask_clerk(tab, 1) == "ABCDEFGHIJ" and look_at_files(tab)[1] == "3 sniffs, 2 hints"
 }
 
 test "the report says how the clerk would have done" {
