@@ -158,12 +158,25 @@ pub fn CaseFile.hints_left(self) -> Int {
   max(hint_limit - @advised.size, 0)
 }
 
+// Whether an explanation was still left after the first `done` groups.
+spec fn CaseFile.left_after(self, done: Int, explanation: Explanation) -> Bool {
+  truth = culprits_of(@case())
+  @court.can_hear(explanation) and every people in taken(@court, @groups[..done]) {
+    explanation.verdict_on(Group.of(people)) == truth.verdict_on(Group.of(people))
+  }
+}
+
+// Whether a hint has been charged for just the explanations that are left now.
+spec fn CaseFile.has_paid(self) -> Bool {
+  any done in @advised {
+    0 <= done <= @groups.size
+      and every it: Explanation { @left_after(done, it) == @left_after(@groups.size, it) }
+  }
+}
+
 // To hear the same advice again is free.
 pub fn CaseFile.can_take_hint(self) -> Bool {
-  claim result
-    == (@court != :night
-      and @accusation is none
-      and (@advised.has(@groups.size) or @advised.size < 3))
+  claim result == (@court != :night and @accusation is none and (@has_paid() or @advised.size < 3))
 
   @court.is_aided and @accusation is none and (@advised.has(@groups.size) or @hints_left() > 0)
 }
@@ -172,7 +185,7 @@ fn CaseFile.take_hint(edit self) {
   spec is_charged = old @court != :night
     and old @accusation is none
     and old @advised.size < 3
-    and not (old @advised).has(old @groups.size)
+    and not (old self).has_paid()
   claim identical(self, CaseFile { ..old self, advised: @advised })
   claim @advised == if is_charged { old @advised + [@groups.size] } else { old @advised }
 
@@ -197,7 +210,7 @@ pub fn CaseFile.after(self, move: Move) -> CaseFile {
   claim match move {
     :sniff(group) => result.groups
       == if @has_room_for(group) { @groups + [group.members()] } else { @groups }
-    :hint => if @can_take_hint() { result.advised.has(@groups.size) }
+    :hint => if @can_take_hint() { result.has_paid() }
     :accuse(accusation) => result.accusation
       == if @court.can_hear(accusation) { some(@accusation else accusation) } else { @accusation }
     :mark(mark, is_on) => result.marks.has(mark)
@@ -218,9 +231,9 @@ pub fn CaseFile.after(self, move: Move) -> CaseFile {
     result.marks.has(mark) == @marks.has(mark) or (move is :mark(named, _) and named == mark)
   }
 
-  // No move charges for a fourth hint, for two at once, or for the same one again.
+  // No move charges for a fourth hint, for two at once, or twice for the same explanations.
   claim result.advised.size <= max(@advised.size, 3)
-  claim result.advised.size <= @advised.size + (if @advised.has(@groups.size) { 0 } else { 1 })
+  claim result.advised.size <= @advised.size + (if @has_paid() { 0 } else { 1 })
 
   // The Night Court has no clerk to ask.
   claim if @court == :night { result.advised == @advised }
