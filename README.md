@@ -60,7 +60,7 @@ The owner has settled these limits:
 ## How to play
 
 1. Click volunteers, or type their initials, to send them into the booth. The bar below shows how the group would split the explanations that are left. Aim for half and half: the High Court has 3,420 to start with, and twelve sniffs can tell apart at most 4,096.
-2. Press **Sniff**. The notebook records the verdict, and updates everyone's odds. A row's number puts that group back in the booth. Three times in a case, the clerk will pick a group for you.
+2. Press **Sniff**. The notebook records the verdict, and updates everyone's odds. A row's number puts that group back in the booth. Three times in a case, the clerk will pick a group for you. Asking again is free, even with no hints left, until a sniff rules something out. After that it's a new hint, whichever group she picks.
 3. Under **Name the culprits**, pick two stinkers and the cologne wearer, and accuse them. You can do that at any time, but only once. Without proof, you're asked whether you're sure. That question goes away, accusing nobody, if another tab sniffs in the case or closes it, and after a sniff the names stay picked. A hint, a pencil mark or a move in another case leaves it up.
 
 The button beside the title changes the court. In the Night Court there are no odds, forecast or clerk. The two buttons under a volunteer make a pencil mark or rub it out, and so does typing 1 (not a stinker) or 2 (not the cologne) and then an initial. The marks are listed in the notebook once the case is closed.
@@ -103,7 +103,7 @@ A case's file is the list of the moves made in it. These rules are about the fil
 - Opening a case replays its moves in order, against the culprits of its court and number. Its file holds no verdict or outcome, so nothing in a save can make the notebook, the report or the list of cases disagree with those moves.
 - A move that the rules allow is written in its case's file. It spends only what it's for, so a sniff never costs a hint. No move drops a case, changes another one in any court, gives back a sniff or a hint, or changes anything in a closed case, even its place in the list.
 - When a tab takes in what storage holds, it has every saved case just as it's saved, but for its own unsaved moves. It keeps those unless storage has some other file for their case than they were made in, and it lists a case for the warning exactly when they're gone. That it does this before each save, and shows the warning, is only tested.
-- A case is charged for at most three hints, and hearing the same one again is free. That's proved only for asking again before the next sniff. After a sniff, the clerk charges even if she picks the same group.
+- A case is charged for at most three hints, and never again for explanations that a hint has been charged for. Any other hint is charged. That the clerk gives the same group when a hint is free is only tested.
 - The list of cases has each case on file once, with the outcome and the number of sniffs that its report has. A court's tally counts just its own cases in that list.
 - A case's row and title take their count and status from its own notebook, nose and report. A closed case has no count. A case that's "ready to accuse" has only the truth left.
 - Choosing a court picks its latest case if that's open, and otherwise a new one. A new case is in the court that was asked for, and hasn't been played, unless all 99,999 have.

@@ -20,7 +20,7 @@ pub data CaseFile {
   court: Court = :high,
   number: CaseNumber,
   groups: List<List<Person>> = [],
-  // The positions of the sniffs that the clerk has advised on.
+  // For each hint that was charged, how many groups came before it.
   advised: List<Int> = [],
   accusation: Explanation? = none,
   marks: List<Mark> = [],
@@ -174,11 +174,27 @@ spec fn CaseFile.has_paid(self) -> Bool {
   }
 }
 
-// To hear the same advice again is free.
+fn CaseFile.remaining_after(self, done: Int) -> Set<Explanation> {
+  require 0 <= done <= @groups.size
+  claim every it: Explanation { result.has(it) == @left_after(done, it) }
+
+  Set.of(CaseFile { ..self, groups: @groups[..done] }.replay().notebook.remaining)
+}
+
+// A file that was written by hand may give any position for a hint.
+fn CaseFile.is_hint_free(self) -> Bool {
+  claim result == @has_paid()
+
+  @advised.any(
+    done => 0 <= done <= @groups.size and @remaining_after(done) == @remaining_after(@groups.size)
+  )
+}
+
+// To ask again is free until a sniff rules something out.
 pub fn CaseFile.can_take_hint(self) -> Bool {
   claim result == (@court != :night and @accusation is none and (@has_paid() or @advised.size < 3))
 
-  @court.is_aided and @accusation is none and (@advised.has(@groups.size) or @hints_left() > 0)
+  @court.is_aided and @accusation is none and (@hints_left() > 0 or @is_hint_free())
 }
 
 fn CaseFile.take_hint(edit self) {
@@ -189,7 +205,7 @@ fn CaseFile.take_hint(edit self) {
   claim identical(self, CaseFile { ..old self, advised: @advised })
   claim @advised == if is_charged { old @advised + [@groups.size] } else { old @advised }
 
-  if @can_take_hint() and not @advised.has(@groups.size) { @advised.push(@groups.size) }
+  if @can_take_hint() and not @is_hint_free() { @advised.push(@groups.size) }
 }
 
 fn CaseFile.set_mark(edit self, mark: Mark, is_on: Bool) {
