@@ -1,7 +1,11 @@
 // What can be seen on a small touch screen.
+import json
 import test_tabs { BrowserTab, css, open_blank_tab, wait }
+import ./archive { CaseFile }
 import ./courts { Court }
-import ./playing { name_culprits, pick, sniff }
+import ./playing { name_culprits, pick, sniff, tally_of }
+import ./smell { Explanation }
+import ./trial { Case, CaseNumber, Outcome, culprits_of }
 
 with test_tabs
 
@@ -62,4 +66,46 @@ test "every court fits a phone of that size or larger, from the first sniff to t
   pick(tab, if tab.has_text(css(".inked"), "passes") { "Ada Bo Cleo" } else { "Bo Cleo Ada" })
   expect court == :night or tab.has_text(css(".assessment"), "doesn't fit sniffs 1, 2, 3")
   expect_court_in_view(tab, court.headcount, height)
+}
+
+fn closed_file(court: Court, number: CaseNumber, outcome: Outcome) -> CaseFile {
+  truth = culprits_of(Case { court, number })
+  (first, second, cologne) = (truth.first, truth.second, truth.cologne)
+  match outcome {
+    :proved => CaseFile {
+      court,
+      number,
+      groups: [[first], [second], [first, cologne]],
+      accusation: truth,
+    }
+    :lucky => CaseFile { court, number, accusation: truth }
+    :wrong => CaseFile { court, number, accusation: Explanation.naming(cologne, second, first) }
+  }
+}
+
+// Opens Case files with this many of each outcome in one court.
+fn open_tallies(tab: BrowserTab, court: Court, count: Size) {
+  files =
+    List.filled_by(3 * count, at => json.encode(closed_file(court, 1 + at, Outcome.all[at % 3])))
+  tab.store(:local, "deodorant-judge.cases", `{"files":[` + files.join(",") + "]}")
+  tab.click("Case files")
+  wait(1s)
+  expect tally_of(tab, court.title) == List.filled(3, "{count}")
+}
+
+fn expect_tallies_whole(tab: BrowserTab, width: Int) {
+  expect not tab.overflows_horizontally(css("html, dialog, .tally, .tally *"))
+  frame = tab.bounding_box(css(".tally"))
+  expect frame.x >= 0.0 and frame.x + frame.width <= F64(width)
+  cells = tab.bounding_boxes(css(".tally th, .tally td"))
+  expect cells.size == 20
+  expect cells.all(it => it.x >= frame.x and it.x + it.width <= frame.x + frame.width)
+}
+
+test "a hundred of each outcome can be read on a narrow phone" {
+  set_time_limit(120s)
+  (width, height) = each((360, 740), (320, 640))
+  tab = open_on_phone("/?case=2", width, height)
+  open_tallies(tab, :county, 100)
+  expect_tallies_whole(tab, width)
 }
