@@ -109,3 +109,13 @@ test "a hundred of each outcome can be read on a narrow phone" {
   open_tallies(tab, :county, 100)
   expect_tallies_whole(tab, width)
 }
+
+test "the largest counts of three digits can be read at any width from 320 up" {
+  set_time_limit(120s)
+  tab = open_on_phone("/?case=2", 320, 640)
+  open_tallies(tab, :small, 999)
+  for width in [320, 340, 360, 375, 390, 412, 430, 479, 480, 639, 640, 768] {
+    tab.resize(width, 640)
+    expect_tallies_whole(tab, width)
+  }
+}
