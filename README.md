@@ -121,7 +121,7 @@ The proofs about the dialog and a new case rely on Stet's experimental model of 
 - That a case's culprits never change. A checksum for each court covers all 99,999 numbers, and the High Court's is the one from before there were courts.
 - That each court gives each volunteer each role about equally often, and that two courts give the same number the same cologne wearer only about as often as chance would.
 - That the game can be won: following the clerk at every sniff proves every truth among 8 or 12 volunteers, and at least 95% of the High Court's 3,420. When this was written, it proved 3,404.
-- The keyboard, touch, and the fit on a phone and at 1366 by 768. On a touch screen of 390 by 664, and five larger ones, every court shows the judge, all its volunteers, and Sniff or Accuse without scrolling. A smaller screen may scroll. The sounds are tested only for playing without an error.
+- The keyboard, touch, and the fit on a phone and at 1366 by 768. On a touch screen of 390 by 664, and five larger ones, every court shows the judge, all its volunteers, and Sniff or Accuse without scrolling. A smaller screen may scroll. From 320 pixels up, the tallies are whole with counts of up to three digits. The sounds are tested only for playing without an error.
 
 ## The code
 

@@ -17,3 +17,9 @@
   .files li { grid-template-columns: 1fr auto }
   .files .muted { order: 1 }
 }
+
+/* On a narrow phone, the columns close up and a court's name may wrap, so that none is cut off. */
+@media (width < 480px) {
+  .tally :global(:is(th, td)) { padding-inline: 4px }
+  .tally :global(td:first-child) { white-space: normal }
+}
