@@ -48,7 +48,7 @@ Case files and the tab's title give the first status that applies. A whole title
 Each move is saved in the browser as it's made, and shows in every open tab.
 
 - When storage is full or blocked, the game can still be played. Each move that can't be saved brings up "Your changes couldn't be saved on this device", which stays until it's dismissed or a save works.
-- Once there's room, a tab's next move saves all that was played in it since it was loaded, and keeps what other tabs have saved. The cases that it saves then count as the latest.
+- Once there's room, a tab's next move saves all that was played in it, and keeps what other tabs have saved. The cases that it saves then count as the latest. Closing or reloading the tab before that loses its unsaved moves.
 - **If two tabs have moved in the same case, the one that saves first wins.** The other tab drops all its unsaved moves in that case, says so until that's dismissed, and plays on from the saved ones.
 
 The owner has settled these limits:
@@ -61,7 +61,7 @@ The owner has settled these limits:
 
 1. Click volunteers, or type their initials, to send them into the booth. The bar below shows how the group would split the explanations that are left. Aim for half and half: the High Court has 3,420 to start with, and twelve sniffs can tell apart at most 4,096.
 2. Press **Sniff**. The notebook records the verdict, and updates everyone's odds. A row's number puts that group back in the booth. Three times in a case, the clerk will pick a group for you. Asking again is free, even with no hints left, until a sniff rules something out. After that it's a new hint, whichever group she picks.
-3. Under **Name the culprits**, pick two stinkers and the cologne wearer, and accuse them. You can do that at any time, but only once. Without proof, you're asked whether you're sure. That question goes away, accusing nobody, if another tab sniffs in the case or closes it, and after a sniff the names stay picked. A hint, a pencil mark or a move in another case leaves it up.
+3. Under **Name the culprits**, pick two stinkers and the cologne wearer, and accuse them. You can do that at any time, but only once. Without proof, or in the Night Court, you're asked whether you're sure. That question goes away, accusing nobody, if another tab sniffs in the case or closes it, and after a sniff the names stay picked. A hint, a pencil mark or a move in another case leaves it up.
 
 The button beside the title changes the court. In the Night Court there are no odds, forecast or clerk. The two buttons under a volunteer make a pencil mark or rub it out, and so does typing 1 (not a stinker) or 2 (not the cologne) and then an initial. The marks are listed in the notebook once the case is closed.
 

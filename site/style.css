@@ -45,9 +45,10 @@ dialog { background: var(--paper); color: var(--ink) }
 dialog p { color: inherit }
 dialog h2 { font: 700 1.6rem var(--font-heading) }
 
+/* It comes back with each unsaved move, so it lies over the stage or the notebook, clear of the desk. */
 .save-warning {
   position: fixed;
-  inset: auto 16px 16px;
+  inset: 72px 16px auto;
   z-index: 1;
   display: flex;
   align-items: center;
@@ -93,6 +94,7 @@ dialog h2 { font: 700 1.6rem var(--font-heading) }
 
 @media (width >= 1040px) {
   .game > main { grid-template-columns: minmax(0, 1.75fr) minmax(400px, 1fr); align-items: stretch }
+  .save-warning { inset: auto 16px 16px auto; max-width: 400px }
 }
 
 @media (width < 640px) {

@@ -68,6 +68,18 @@ test "every court fits a phone of that size or larger, from the first sniff to t
   expect_court_in_view(tab, court.headcount, height)
 }
 
+test "the warning of a failed save covers no control, so the game can go on under it" {
+  set_time_limit(120s)
+  (width, height) = each((390, 664), (800, 900), (1040, 768), (1366, 768))
+  tab = open_on_phone("/?court={each("high", "night")}&case=2", width, height)
+  tab.set_storage_full(true)
+  sniff(tab, "Ada")
+  warning = tab.bounding_box(css(".save-warning"))
+  expect warning.y >= 0.0 and warning.y + warning.height <= F64(height)
+  expect not tab.bounding_boxes(css(".masthead button, .desk button"))
+    .any(it => it.overlaps(warning))
+}
+
 fn closed_file(court: Court, number: CaseNumber, outcome: Outcome) -> CaseFile {
   truth = culprits_of(Case { court, number })
   (first, second, cologne) = (truth.first, truth.second, truth.cologne)
