@@ -56,6 +56,21 @@ test "backing out of a guess keeps the case, the names and the half-filled booth
   expect tab.texts(css(".volunteer[aria-pressed=true] .name")) == ["Gus", "Hana"]
 }
 
+test "the names outlast Backspace, which does nothing here, and a group that's reused" {
+  tab = open_case_two()
+  sniff(tab, "Cleo")
+  pick(tab, "Gus Hana")
+  name_culprits(tab, "Ada Bo Dev")
+  tab.press("backspace")
+  expect tab.texts(css(".seat strong")) == ["Ada", "Bo", "Dev"]
+  expect tab.texts(css("tbody tr:nth-child(2) .member")) == ["G", "H"]
+  tab.click("Reuse group 1")
+  expect tab.attribute("Test a group", "aria-selected") == "true" and tab.is_enabled("Sniff")
+  expect tab.texts(css(".volunteer[aria-pressed=true] .name")) == ["Cleo"]
+  tab.click("Name the culprits")
+  expect tab.texts(css(".seat strong")) == ["Ada", "Bo", "Dev"]
+}
+
 test "proof leads straight to the accusation, which needs no second thought" {
   tab = open_case_two()
   for names in ["Cleo", "Otto", "Cleo Femi"] { sniff(tab, names) }

@@ -3,7 +3,8 @@ import test_tabs { css, open_tab, wait }
 import ./archive { CaseFile }
 import ./damage { Damage }
 import ./playing {
-  guess, name_culprits, open_case_two, open_muted, pick, prove_case_two, sitting, sniff,
+  guess, look_at_files, name_culprits, night_case, open_case_two, open_muted, pick, prove_case_two,
+  sitting, sniff,
 }
 
 with test_tabs
@@ -213,4 +214,16 @@ test "a bare address starts in the High Court, and then follows the latest case 
   tab.visit("/")
   expect sitting(tab).starts_with("Small Claims") and sitting(tab) != "Small Claims, Case 2"
   expect tab.is_visible("10 sniffs left")
+}
+
+test "a mark that's rubbed out leaves its case on file, as the one that a bare address opens" {
+  tab = open_case_two()
+  sniff(tab, "Cleo")
+  tab.visit(night_case)
+  for _ in 0..2 { tab.click("Mark Ada not a stinker") }
+  expect look_at_files(tab)[..4]
+    == ["Night Court, case 594", "0 sniffs, unaided", "open", "High Court, case 2"]
+  tab.visit("/")
+  expect sitting(tab) == "Night Court, Case 594"
+  expect tab.count(css(".marks [aria-pressed=false]")) == 24
 }

@@ -26,4 +26,18 @@ test "the help goes by the court's own numbers" with test_tabs {
   expect tab.texts(css(".help .shortcut"))[..2] == ["A", last_key]
 }
 
+test "only the Night Court's help tells of the pencil and its keys" with test_tabs {
+  court = each(Court.all)
+  tab = open_muted("/?court={court.name}")
+  tab.click("How to play")
+  expect tab.texts(css(".help p")).any(it => it.starts_with("The clerk has gone home"))
+    == (court == :night)
+  keys = tab.texts(css(".help .shortcut"))
+  if court == :night {
+    expect keys == ["A", "L", "Enter", "Backspace", "1", "2"]
+  } else {
+    expect keys[2..] == ["Enter", "Backspace"]
+  }
+}
+
 expect Court.all.all(court => court.can_hear(pretend))

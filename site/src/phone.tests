@@ -68,6 +68,23 @@ test "every court fits a phone of that size or larger, from the first sniff to t
   expect_court_in_view(tab, court.headcount, height)
 }
 
+test "the stage and the portraits give up only the height that their court needs" {
+  set_time_limit(120s)
+  (court, height, stage, portrait) = each(
+    ("small", 664, 141.75, 46.0),
+    ("county", 664, 141.75, 46.0),
+    ("high", 664, 108.0, 38.0),
+    ("night", 664, 70.0, 34.0),
+    ("high", 740, 130.0, 46.0),
+    ("high", 800, 141.75, 46.0),
+    ("night", 800, 80.0, 34.0),
+  )
+
+  tab = open_on_phone("/?court={court}&case=2", 390, height)
+  expect tab.bounding_box(css(".stage")).height == stage
+  expect tab.bounding_box(css(".place:first-child .portrait")).height == portrait
+}
+
 test "the warning of a failed save covers no control, so the game can go on under it" {
   set_time_limit(120s)
   (width, height) = each((390, 664), (800, 900), (1040, 768), (1366, 768))

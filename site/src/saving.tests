@@ -1,11 +1,26 @@
 // What becomes of moves that storage didn't take at first.
 import test_tabs { BrowserTab, css, open_blank_tab, wait }
 import ./playing {
-  look_at_files, night_case, open_case_two, open_muted, pick, save_warning, sitting, sniff,
-  sniff_unsaved,
+  look_at_files, name_culprits, night_case, open_case_two, open_muted, pick, save_warning, sitting,
+  sniff, sniff_unsaved,
 }
 
 with test_tabs
+
+test "a save has each kind of move, in the text that it has always had" {
+  tab = open_case_two()
+  sniff(tab, "Cleo")
+  tab.click("Ask the clerk (3)")
+  tab.visit(night_case)
+  tab.click("Mark Ada not the cologne")
+  sniff(tab, "Cleo Edie")
+  name_culprits(tab, "Edie Cleo Femi")
+  tab.click("Accuse")
+  tab.click("Accuse them")
+  expect tab.texts(css(".stamp")) == ["lucky"]
+  expect tab.stored(:local, "deodorant-judge.cases")
+    == `{"files":[{"court":"high","number":2,"groups":[[2]],"advised":[1],"marks":[]},{"court":"night","number":594,"groups":[[2,4]],"advised":[],"accusation":{"first":2,"second":4,"cologne":5},"marks":[{"person":0,"role":"cologne"}]}]}`
+}
 
 test "once there's room, a move saves all that its tab has played, and keeps another tab's case" {
   set_time_limit(120s)
@@ -28,6 +43,26 @@ test "once there's room, a move saves all that its tab has played, and keeps ano
     expect tab.texts(css(".files b")) == ["open", "proved", "open"]
     expect not tab.has_text(css("body"), "dropped")
   }
+}
+
+test "an unsaved move puts its case first in its own tab alone, and a reload loses it" {
+  set_time_limit(120s)
+  (one, other) = (open_case_two(), open_muted("/?case=3"))
+  sniff(one, "Cleo")
+  one.set_storage_full(true)
+  sniff(one, "Otto")
+  one.set_storage_full(false)
+  sniff(other, "Ada")
+  unsaved = look_at_files(one)
+  expect unsaved[..2] == ["High Court, case 2", "2 sniffs, 0 hints"]
+  expect unsaved[4..6] == ["High Court, case 3", "1 sniff, 0 hints"]
+  saved = look_at_files(other)
+  expect saved[..2] == ["High Court, case 3", "1 sniff, 0 hints"]
+  expect saved[4..6] == ["High Court, case 2", "1 sniff, 0 hints"]
+  expect one.has_text(css("body"), save_warning)
+  one.reload()
+  expect one.title().starts_with("342 left") and not one.has_text(css("body"), save_warning)
+  expect look_at_files(one) == saved
 }
 
 test "when two tabs have moved in one case, the saved moves stand, and the other tab says so" {

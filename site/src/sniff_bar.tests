@@ -85,6 +85,19 @@ test "with no hints left, the third can be heard again until a sniff rules somet
   expect tab.texts(css(".remaining strong")) == ["17"] and tab.is_disabled("Ask the clerk (0)")
 }
 
+test "a hint fills only its own tab's booth, and another tab can hear it again for free" {
+  (one, other) = (open_case_two(), open_case_two())
+  sniff(one, "Cleo")
+  other.click("Ask the clerk (3)")
+  expect one.count(css(".penciled .member, .volunteer[aria-pressed=true]")) == 0
+  one.click("Ask the clerk (2)")
+  for tab in [one, other] {
+    expect tab.texts(css(".penciled .member")).join("") == "ABCDEFGHIJ"
+    expect tab.count(css(".occupant")) == 10 and tab.is_visible("Ask the clerk (2)")
+    expect look_at_files(tab)[1] == "1 sniff, 1 hint"
+  }
+}
+
 test "a hint that a saved case was charged twice for stays charged, but isn't a third time" {
   tab = open_case_two()
   file = `{"number":2,"groups":[[2],[2],[2]],"advised":[1,2]}`
