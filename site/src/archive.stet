@@ -3,7 +3,8 @@
 import fields
 import json { Json }
 import ./courts { Court }
-import ./notebook { Sniff, count_fitting, fits, is_proved_by }
+import ./notebook { Sniff, fits }
+import ./quick_search { count_fitting, is_proved_by }
 import ./smell { Explanation, Group, Person, Role }
 import ./trial { Case, CaseNumber, Outcome, Trial, culprits_of, last_case_number }
 

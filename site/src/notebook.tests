@@ -1,3 +1,4 @@
+import ./quick_search { count_fitting }
 import ./smell { everyone }
 
 fn notebook_of(sniffs: [(List<Person>, Verdict)], court: Court = :high) -> Notebook {
