@@ -1,6 +1,6 @@
 // The title, and the buttons that are always there.
 import icons { Icon }
-import ./case_files { CaseFiles }
+import ./case_list { CaseList }
 import ./court_list { CourtList }
 import ./docket
 import ./help { Help }
@@ -43,5 +43,5 @@ pub view Masthead() {
   if @shows_help {
     <Help court={docket.court} on.close={@shows_help = false}/>
   }
-  if @shows_files { <CaseFiles on.close={@shows_files = false}/> }
+  if @shows_files { <CaseList on.close={@shows_files = false}/> }
 }

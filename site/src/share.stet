@@ -2,7 +2,7 @@
 import browser
 import icons { Icon }
 import widgets/toasts
-import ./case_files { effort }
+import ./case_list { effort }
 import ./court
 import ./docket
 import ./smell { Verdict }

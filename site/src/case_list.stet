@@ -1,4 +1,4 @@
-// The player's record, and a way back to any case.
+// The Case files dialog: the player's record, and a way back to any case.
 import extra/data_table
 import widgets/dialog
 import ./archive { Summary, tally }
@@ -7,7 +7,7 @@ import ./docket
 import ./progress { status_of }
 import ./trial { Outcome }
 
-pub view CaseFiles(on.close) {
+pub view CaseList(on.close) {
   live files = docket.archive.summaries()
 
   <dialog.Dialog aria-label="Case files" on.close={on.close()}>
