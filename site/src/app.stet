@@ -12,6 +12,7 @@ import ./progress { title_of }
 import ./report_sheet { ReportSheet }
 import ./sound
 import ./stage { Stage }
+import ./summary { summary_of }
 
 // No handler spends the only accusation unless the notebook proves those names, or the player has
 // been warned and has said yes.
@@ -25,7 +26,7 @@ claim before docket.record(move) {
 claim never uses Storage.set except [docket.record, sound.toggle]
 
 view Page() {
-  <title>{title_of(docket.file.summary())}</title>
+  <title>{title_of(summary_of(docket.file))}</title>
   <div class="game light" class.unaided={court.notebook is none} on.keydown={keys.press(event)}>
     <Masthead/>
     <main>

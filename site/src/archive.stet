@@ -1,12 +1,10 @@
 // What's saved between visits. A file holds the player's moves and no verdicts. Those are worked
 // out afresh, so nothing that's saved can make the notebook or the report lie.
-import fields
 import json { Json }
 import ./courts { Court }
-import ./notebook { Sniff, fits }
-import ./quick_search { count_fitting, is_proved_by }
+import ./notebook { Sniff }
 import ./smell { Explanation, Group, Person, Role }
-import ./trial { Case, CaseNumber, Outcome, Trial, culprits_of, last_case_number }
+import ./trial { Case, CaseNumber, Trial, culprits_of, last_case_number }
 
 const hint_limit = 3
 
@@ -35,7 +33,7 @@ pub CaseFile is Json { removed = ["outcome"] }
 pub fn CaseFile.case(self) -> Case { Case { court: @court, number: @number } }
 
 // The groups that the judge takes. The page saves no others, but a file can be written by hand.
-spec fn taken(court: Court, groups: [List<Person>]) -> [List<Person>] {
+pub spec fn taken(court: Court, groups: [List<Person>]) -> [List<Person>] {
   occupied = groups.filter(people => not people.is_empty())
   occupied[..min(occupied.size, court.sniff_limit)]
 }
@@ -51,7 +49,7 @@ proof fn taking_next(court: Court, groups: [List<Person>], at: Int) {
   }
 }
 
-spec fn are_sniffs_of(sniffs: [Sniff], groups: [List<Person>]) -> Bool {
+pub spec fn are_sniffs_of(sniffs: [Sniff], groups: [List<Person>]) -> Bool {
   sniffs.size == groups.size
     and every at in 0..groups.size { sniffs[at].group == Group.of(groups[at]) }
 }
@@ -102,55 +100,6 @@ fn CaseFile.accuse(edit self, accusation: Explanation) {
     }
 
   if @accusation is none and @court.can_hear(accusation) { @accusation = accusation }
-}
-
-// How a case went, in brief. Its outcome is none while it's open.
-pub data Summary {
-  key case: Case,
-  outcome: Outcome?,
-  sniffs: Size,
-  hints: Size,
-  // The count at the head of an open case's notebook. The Night Court's has none.
-  remaining: Size?,
-}
-
-// This doesn't replay the case, since the list of cases would be slow if it replayed them all.
-pub fn CaseFile.summary(self) -> Summary {
-  claim if @replay() returns trial {
-    result.outcome == trial.report()?.outcome and result.sniffs == trial.notebook.sniffs.size
-  }
-
-  // An open case has a count just when its own page shows one, and the two are the same.
-  claim if @replay() returns trial {
-    result.remaining
-      == if @accusation is none { trial.full_notebook()?.remaining.size } else { none }
-  }
-
-  claim if @court == :night and @accusation is none {
-    result.outcome is none and result.remaining is none
-  }
-
-  claim result.case == @case() and result.hints == @advised.size
-
-  truth = culprits_of(@case())
-  var sniffs = List<Sniff>()
-  for at, people in @groups {
-    invariant are_sniffs_of(sniffs, taken(@court, @groups[..at])) and fits(truth, @court, sniffs)
-
-    if people.is_empty() or sniffs.size == @court.sniff_limit { continue }
-    group = Group.of(people)
-    sniffs.push(Sniff { group, verdict: truth.verdict_on(group) })
-  }
-
-  outcome: Outcome? = match @accusation {
-    none => none
-    some(names) if names != truth => some(:wrong)
-    some(_) => some(if is_proved_by(truth, @court, sniffs) { :proved } else { :lucky })
-  }
-
-  is_counted = @court.is_aided and @accusation is none
-  remaining = if is_counted { some(count_fitting(@court, sniffs)) } else { none }
-  Summary { case: @case(), outcome, sniffs: sniffs.size, hints: @advised.size, remaining }
 }
 
 pub fn CaseFile.hints_left(self) -> Int {
@@ -352,54 +301,6 @@ pub fn Archive.with_files_of(self, other: Archive, cases: [Case]) -> Archive {
 
   kept = @files.filter(file => not cases.has(file.case()))
   Archive { files: kept + other.files.filter(file => cases.has(file.case())) }
-}
-
-// The player's record, with the latest case first.
-pub fn Archive.summaries(self) -> List<Summary> {
-  // Every case on file is listed once, as it would be if it were opened.
-  claim every case: Case { result.any(row => row.case == case) == @has(case) }
-  claim result.all_distinct(row => row.case)
-  claim every row in result { row == @file(row.case).summary() }
-
-  var rows = List<Summary>(), listed = Set<Case>()
-  for at, file in @files {
-    invariant every case: Case {
-      listed.has(case) == @files[..at].any(it => it.case() == case)
-    }
-
-    invariant every case: Case { listed.has(case) == rows.any(row => row.case == case) }
-
-    invariant rows.all_distinct(row => row.case)
-    invariant every row in rows { row == @file(row.case).summary() }
-
-    if not listed.has(file.case()) {
-      listed.add(file.case())
-      rows.push(file.summary())
-    }
-  }
-
-  rows.reversed()
-}
-
-// How many of a court's cases ended in each way.
-pub data Tally { court: Court, proved: Size, lucky: Size, wrong: Size }
-
-pub Tally is fields.Fields
-
-pub fn tally(rows: [Summary], court: Court) -> Tally {
-  spec own = rows.filter(row => row.case.court == court)
-  claim result.court == court
-  claim result.proved == own.count(row => row.outcome == some(:proved))
-  claim result.lucky == own.count(row => row.outcome == some(:lucky))
-  claim result.wrong == own.count(row => row.outcome == some(:wrong))
-
-  outcomes = rows.filter(row => row.case.court == court).map(row => row.outcome)
-  Tally {
-    court,
-    proved: outcomes.count(it => it == some(:proved)),
-    lucky: outcomes.count(it => it == some(:lucky)),
-    wrong: outcomes.count(it => it == some(:wrong)),
-  }
 }
 
 // The court that a bare address leads to.

@@ -1,4 +1,5 @@
 import ./damage { Damage }
+import ./summary { Summary, summaries_of, summary_of }
 
 fn high(number: CaseNumber) -> Case { Case { court: :high, number } }
 
@@ -23,7 +24,7 @@ test "a file replays, after being saved, as the game that was played" (
 
   loaded = json.decode<CaseFile>(json.encode(file))
   expect loaded.replay() == played
-  expect loaded.summary().outcome == played.report()?.outcome
+  expect summary_of(loaded).outcome == played.report()?.outcome
 }
 
 test "the archive keeps a thousand cases, with the one that was played last at the end" {
@@ -60,7 +61,7 @@ test "each court resumes its own latest case, and the same number is another cas
   expect archive.latest_court() == :small
   expect archive.case_to_resume(:small) == small and archive.case_to_resume(:high) == high(2)
   expect archive.case_to_resume(:county) is none
-  expect archive.summaries() == [
+  expect summaries_of(archive) == [
     Summary { case: small, outcome: none, sniffs: 0, hints: 1, remaining: 168 },
     Summary { case: county, outcome: :lucky, sniffs: 0, hints: 0, remaining: none },
     Summary { case: high(2), outcome: none, sniffs: 1, hints: 0, remaining: 342 },
@@ -72,7 +73,7 @@ test "a save from before there were courts has High Court cases, which ended as 
     `{"files":[{"number":2,"groups":[[2],[14],[2,5,19]],"advised":[1],"accusation":{"first":2,"second":14,"cologne":5}},{"number":7,"groups":[[19]],"advised":[]}]}`
   )
 
-  expect archive?.summaries() == some([
+  expect archive.map(summaries_of) == some([
     Summary { case: high(7), outcome: none, sniffs: 1, hints: 0, remaining: 3078 },
     Summary { case: high(2), outcome: :lucky, sniffs: 3, hints: 1, remaining: none },
   ])
@@ -101,7 +102,7 @@ test "a closed case isn't charged for a hint" {
   var archive = Archive()
   archive.update(high(9), :accuse(culprits_of(high(9))))
   archive.update(high(9), :hint)
-  expect archive.file(high(9)).summary().hints == 0
+  expect summary_of(archive.file(high(9))).hints == 0
 }
 
 test "the Night Court has no hints" {

@@ -1,14 +1,14 @@
 // The Case files dialog: the player's record, and a way back to any case.
 import extra/data_table
 import widgets/dialog
-import ./archive { Summary, tally }
 import ./courts { Court }
 import ./docket
 import ./progress { status_of }
+import ./summary { Summary, summaries_of, tally }
 import ./trial { Outcome }
 
 pub view CaseList(on.close) {
-  live files = docket.archive.summaries()
+  live files = summaries_of(docket.archive)
 
   <dialog.Dialog aria-label="Case files" on.close={on.close()}>
     <h2>"Case files"</h2>

@@ -1,5 +1,6 @@
 // How far a case has got, as its row in Case files and the tab's title say.
-import ./archive { CaseFile, Summary }
+import ./archive { CaseFile }
+import ./summary { Summary, summary_of }
 import ./trial { culprits_of }
 
 pub table Status  | label: Str        | headline: Str {
@@ -37,7 +38,7 @@ pub fn title_of(file: Summary) -> Text {
 
 // The status is the first that applies to the case as its own page has it.
 pub proof fn status_agrees_with_page(file: CaseFile) {
-  claim if file.replay() returns trial and file.summary() returns row {
+  claim if file.replay() returns trial and summary_of(file) returns row {
     status_of(row) == match trial.report()?.outcome {
       some(:proved) => Status.proved
       some(:lucky) => Status.lucky
@@ -51,7 +52,7 @@ pub proof fn status_agrees_with_page(file: CaseFile) {
 
 // A player who is told that a case is ready never has to guess.
 pub proof fn ready_means_proof(file: CaseFile) {
-  claim if file.replay() returns trial and file.summary() returns row {
+  claim if file.replay() returns trial and summary_of(file) returns row {
     if status_of(row) == :ready_to_accuse { trial.notebook.proves(culprits_of(file.case())) }
   }
 }
@@ -61,7 +62,7 @@ pub proof fn ready_means_proof(file: CaseFile) {
 pub proof fn night_gives_nothing_away(file: CaseFile, other: CaseFile) {
   require file.court == :night and file.accusation is none and other.accusation is none
   require other.case() == file.case() and other.advised == file.advised
-  claim if file.summary() returns row and other.summary() returns other_row {
+  claim if summary_of(file) returns row and summary_of(other) returns other_row {
     if row.sniffs == other_row.sniffs { row == other_row and title_of(row) == title_of(other_row) }
   }
 }

@@ -6,6 +6,7 @@ import ./case_list { effort }
 import ./court
 import ./docket
 import ./smell { Verdict }
+import ./summary { summary_of }
 import ./trial { Outcome }
 
 pub view ShareButton(outcome: Outcome) {
@@ -21,7 +22,7 @@ table emoji(verdict: Verdict) -> Str {
 
 fn copy_result(outcome: Outcome) {
   lines = [
-    "The Deodorant Judge, {docket.court.title}, case {docket.case.number}: {outcome.name} ({effort(docket.file.summary())})",
+    "The Deodorant Judge, {docket.court.title}, case {docket.case.number}: {outcome.name} ({effort(summary_of(docket.file))})",
     court.sniffs.map(sniff => emoji(sniff.verdict)).join(""),
     "{window.origin}{window.location.pathname}{docket.link_to(docket.case)}",
   ]
