@@ -1,5 +1,5 @@
 // The state of the game on the screen, and everything that the player can do to it.
-import ./archive { Mark }
+import ./case_file { Mark }
 import ./charge { Charge, Seat }
 import ./clerk
 import ./docket

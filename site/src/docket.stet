@@ -2,7 +2,8 @@
 import router
 import storage
 import widgets/toasts
-import ./archive { Archive, Move, read_archive }
+import ./archive { Archive, read_archive }
+import ./case_file { Move }
 import ./courts { Court }
 import ./shelf { Shelf }
 import ./trial { Case, CaseNumber, last_case_number }

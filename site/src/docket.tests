@@ -1,6 +1,6 @@
 import json
 import test_tabs { css, open_tab, wait }
-import ./archive { CaseFile }
+import ./case_file { CaseFile }
 import ./damage { Damage }
 import ./playing {
   guess, look_at_files, name_culprits, night_case, open_case_two, open_muted, pick, prove_case_two,

@@ -1,6 +1,6 @@
 // Playing from the keyboard.
 import widgets/shortcuts { Command, Keys, Listener }
-import ./archive { Mark }
+import ./case_file { Mark }
 import ./cast { initial_of, name_of }
 import ./court
 import ./docket

@@ -1,6 +1,6 @@
 // The player's own marks. They're all in gray pencil, since color is for what the notebook finds.
 import icons { Icon }
-import ./archive { Mark }
+import ./case_file { Mark }
 import ./cast { name_of, names_of }
 import ./court
 import ./docket

@@ -1,7 +1,7 @@
 // What can be seen on a small touch screen.
 import json
 import test_tabs { BrowserTab, css, open_blank_tab, wait }
-import ./archive { CaseFile }
+import ./case_file { CaseFile }
 import ./courts { Court }
 import ./playing { name_culprits, pick, sniff, tally_of }
 import ./smell { Explanation }

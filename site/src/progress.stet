@@ -1,5 +1,5 @@
 // How far a case has got, as its row in Case files and the tab's title say.
-import ./archive { CaseFile }
+import ./case_file { CaseFile }
 import ./summary { Summary, summary_of }
 import ./trial { culprits_of }
 

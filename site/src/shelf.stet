@@ -1,5 +1,6 @@
 // The cases as one tab has them: those in storage, along with its own moves that aren't there yet.
-import ./archive { Archive, CaseFile, Move, carries_on }
+import ./archive { Archive }
+import ./case_file { CaseFile, Move, carries_on }
 import ./trial { Case }
 
 pub type Shelf {

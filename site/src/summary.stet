@@ -1,6 +1,7 @@
 // How cases went, in brief: the rows and the tallies of Case files.
 import fields
-import ./archive { Archive, CaseFile, are_sniffs_of, taken }
+import ./archive { Archive }
+import ./case_file { CaseFile, are_sniffs_of, taken }
 import ./courts { Court }
 import ./notebook { Sniff, fits }
 import ./quick_search { count_fitting, is_proved_by }
