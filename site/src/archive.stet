@@ -17,16 +17,7 @@ pub Archive is Json { is_saved = true }
 
 pub fn Archive.new() -> Archive { Archive {} }
 
-data UnreadArchive { files: List<json.RawJson> = [] }
-UnreadArchive is Json
-
-// If the save is damaged, each file is read by itself, so that one doesn't take the rest with it.
-pub fn read_archive(text: Str) -> Archive? {
-  if json.try_decode<Archive>(text) is some(whole) { return whole }
-  unread = try json.try_decode<UnreadArchive>(text)
-  files = unread.files.filter_map(file => json.try_decode<CaseFile>(file.text()))
-  if files.is_empty() { none } else { Archive { files } }
-}
+pub fn Archive.of(take files: List<CaseFile>) -> Archive { Archive { files } }
 
 pub fn Archive.has(self, case: Case) -> Bool { @files.any(file => file.case() == case) }
 

@@ -2,9 +2,10 @@
 import router
 import storage
 import widgets/toasts
-import ./archive { Archive, read_archive }
+import ./archive { Archive }
 import ./case_file { Move }
 import ./courts { Court }
+import ./salvage { read_archive }
 import ./shelf { Shelf }
 import ./trial { Case, CaseNumber, last_case_number }
 
