@@ -1,9 +1,9 @@
 import widgets/dialog { ConfirmDialog }
 import widgets/toasts { ToastList }
 import widgets/tooltips { Tooltips }
-import ./court
 import ./desk { Desk }
 import ./docket
+import ./game
 import ./keys
 import ./masthead { Masthead }
 import ./notebook { Notebook }
@@ -27,12 +27,12 @@ claim never uses Storage.set except [docket.record, sound.toggle]
 
 view Page() {
   <title>{title_of(summary_of(docket.file))}</title>
-  <div class="game light" class.unaided={court.notebook is none} on.keydown={keys.press(event)}>
+  <div class="game light" class.unaided={game.notebook is none} on.keydown={keys.press(event)}>
     <Masthead/>
     <main>
       <div class="courtroom sheet">
         <Stage/>
-        if court.report is some(report) and court.notebook is some(notebook) {
+        if game.report is some(report) and game.notebook is some(notebook) {
           <ReportSheet report={report} notebook={notebook}/>
         } else {
           <Desk/>

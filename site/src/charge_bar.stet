@@ -2,7 +2,7 @@
 import widgets/dialog
 import ./cast { name_of }
 import ./charge { Seat }
-import ./court
+import ./game
 import ./wording { assessment }
 
 pub view ChargeBar() {
@@ -10,37 +10,32 @@ pub view ChargeBar() {
     <div class="seats" role="group" aria-label="The accused">
       for seat in Seat.all { <SeatButton seat={seat}/> }
     </div>
-    <button
-      id="main-action"
-      class="main-action"
-      disabled={court.theory is none}
-      on.click={accuse()}
-    >
+    <button id="main-action" class="main-action" disabled={game.theory is none} on.click={accuse()}>
       "Accuse"
     </button>
     <p class="assessment" role="status">
-      if court.theory is some(theory) {
-        if court.notebook is some(notebook) {
+      if game.theory is some(theory) {
+        if game.notebook is some(notebook) {
           {assessment(notebook, theory)}
         } else {
           "Accuse them when you're ready."
         }
       } else {
-        "Pick the {court.charge.open_seat.label.lower_ascii()} from the volunteers."
+        "Pick the {game.charge.open_seat.label.lower_ascii()} from the volunteers."
       }
     </p>
   </div>
 }
 
 view SeatButton(seat: Seat) {
-  live name = court.charge.person_in(seat).map(name_of)
+  live name = game.charge.person_in(seat).map(name_of)
 
   <button
     class="plain seat {seat.role.name}"
     class.taken={@name is not none}
     aria-label="{seat.label}: {@name else "nobody"}"
-    aria-pressed={court.charge.open_seat == seat}
-    on.click={court.open_seat(seat)}
+    aria-pressed={game.charge.open_seat == seat}
+    on.click={game.open_seat(seat)}
   >
     <small>{seat.role.label}</small>
     <strong>{@name else "?"}</strong>
@@ -51,10 +46,10 @@ view SeatButton(seat: Seat) {
 action accuse() {
   skip if running
 
-  theory = court.theory else return
-  seen = court.sniffs
-  if not court.is_still_open_with(seen) { return }
-  is_sure = match court.notebook {
+  theory = game.theory else return
+  seen = game.sniffs
+  if not game.is_still_open_with(seen) { return }
+  is_sure = match game.notebook {
     some(notebook) if notebook.proves(theory) => true
     some(notebook) => await dialog.confirm(
       "Accuse without proof?",
@@ -70,12 +65,12 @@ action accuse() {
     )
   }
 
-  if is_sure and court.is_still_open_with(seen) { court.accuse(theory) }
+  if is_sure and game.is_still_open_with(seen) { game.accuse(theory) }
 }
 
 // The question was about the notebook as it stood, and goes with the action that asked it.
 task withdraw_question {
-  restart on court.sniffs, court.report
+  restart on game.sniffs, game.report
 
   accuse.stop()
 }

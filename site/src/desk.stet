@@ -1,8 +1,8 @@
 // Where the player works: the volunteers, and the controls for testing or accusing them.
 import widgets/tabs
 import ./charge_bar { ChargeBar }
-import ./court { Mode }
 import ./docket
+import ./game { Mode }
 import ./lineup { Legend, Lineup }
 import ./pencil { MarkLegend }
 import ./sniff_bar { SniffBar }
@@ -14,18 +14,18 @@ pub view Desk() {
         id="mode"
         aria-label="What to do"
         items={Mode.all}
-        selected={court.mode}
-        disabled={if court.is_nose_spent { [Int(Mode.testing)] } else { [] }}
-        on.select={court.switch_to(value)}
+        selected={game.mode}
+        disabled={if game.is_nose_spent { [Int(Mode.testing)] } else { [] }}
+        on.select={game.switch_to(value)}
       >
         view label(mode) { {mode.label} }
       </tabs.Tabs>
       if docket.court.is_aided { <Legend/> } else { <MarkLegend/> }
-      <NoseMeter left={court.sniffs_left}/>
+      <NoseMeter left={game.sniffs_left}/>
     </div>
     <tabs.Panel id="mode">
       <Lineup/>
-      match court.mode {
+      match game.mode {
         :testing => <SniffBar/>
         :accusing => <ChargeBar/>
       }

@@ -2,8 +2,8 @@
 import widgets/shortcuts { Command, Keys, Listener }
 import ./case_file { Mark }
 import ./cast { initial_of, name_of }
-import ./court
 import ./docket
+import ./game
 import ./pencil { denial }
 import ./smell { Group, Person, Role }
 
@@ -34,16 +34,16 @@ fn command_to_mark(person: Person, role: Role) -> Command<Move> {
 }
 
 pub fn press(event: KeyEvent) {
-  if event.repeat or court.is_locked { return }
+  if event.repeat or game.is_locked { return }
   match @listener.press(event, commands()) {
     some(:pick(person)) => {
-      court.pick(person)
+      game.pick(person)
 
       // Enter then presses Sniff or Accuse, and no other button has to give that key up.
       Window.focus("main-action")
     }
-    some(:mark(mark)) => court.toggle_mark(mark)
-    some(:empty_booth) => if court.can_sniff { court.fill_booth(Group()) }
+    some(:mark(mark)) => game.toggle_mark(mark)
+    some(:empty_booth) => if game.can_sniff { game.fill_booth(Group()) }
     none => {}
   }
 }

@@ -1,8 +1,8 @@
 // The court's volunteers, as buttons.
 import ./cast { name_of }
-import ./court
 import ./docket
 import ./figure { Portrait }
+import ./game
 import ./pencil { MarkButtons }
 import ./smell { Person, Role }
 
@@ -18,9 +18,9 @@ pub view Lineup() {
 }
 
 view Card(person: Person) {
-  live standing = court.notebook?.standing(person)
-  live charged_as = if court.mode == :accusing { court.charge.seat_of(person)?.role } else { none }
-  live is_picked = @charged_as is not none or (court.mode == :testing and court.booth.has(person))
+  live standing = game.notebook?.standing(person)
+  live charged_as = if game.mode == :accusing { game.charge.seat_of(person)?.role } else { none }
+  live is_picked = @charged_as is not none or (game.mode == :testing and game.booth.has(person))
 
   <button
     class="plain volunteer"
@@ -30,8 +30,8 @@ view Card(person: Person) {
     aria-label={name_of(person)}
     aria-describedby={if @standing is not none { "notes-on-{person}" }}
     aria-pressed={@is_picked}
-    disabled={court.is_locked}
-    on.click={court.pick(person)}
+    disabled={game.is_locked}
+    on.click={game.pick(person)}
   >
     <Portrait person={person}/>
     <span class="name">{name_of(person)}</span>
@@ -48,7 +48,7 @@ view Card(person: Person) {
 }
 
 view Odds(person: Person, role: Role) {
-  odds = court.notebook?.odds(person, role) else return
+  odds = game.notebook?.odds(person, role) else return
 
   <span class="odds {role.name}" class.ruled-out={odds == 0} style.--odds="{odds}%">
     <span class="sr-only">"{role.label} "</span>

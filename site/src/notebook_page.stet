@@ -1,6 +1,6 @@
 // The notebook as the player sees it.
 import ./cast { name_of, names_of }
-import ./court
+import ./game
 import ./notebook { Notebook }
 import ./pencil { FixedMarks }
 import ./smell { Explanation, Person }
@@ -13,7 +13,7 @@ pub view NotebookPage() {
   <section class="notebook sheet" aria-label="Notebook">
     <header>
       <h2>"Notebook"</h2>
-      if court.notebook?.remaining.size is some(count) {
+      if game.notebook?.remaining.size is some(count) {
         <p class="remaining">
           <strong>{count.with_commas()}</strong>
           if count == 1 { " explanation left" } else { " explanations left" }
@@ -21,7 +21,7 @@ pub view NotebookPage() {
       }
     </header>
     <SniffGrid/>
-    if court.notebook is some(notebook) {
+    if game.notebook is some(notebook) {
       <Deductions notebook={notebook}/>
       <FixedMarks/>
     } else {
@@ -61,8 +61,8 @@ view Shortlist(explanations: [Explanation]) {
         <button
           aria-label={describe(explanation)}
           data-tip="Make this your theory"
-          disabled={court.is_locked}
-          on.click={court.adopt(explanation)}
+          disabled={game.is_locked}
+          on.click={game.adopt(explanation)}
         >
           <span class="tag stinker">{name_of(explanation.first)}</span>
           <span class="tag stinker">{name_of(explanation.second)}</span>

@@ -2,8 +2,8 @@
 import icons { Icon }
 import ./case_file { Mark }
 import ./cast { name_of, names_of }
-import ./court
 import ./docket
+import ./game
 import ./smell { Person, Role }
 
 pub table denial(role: Role) -> Str {
@@ -18,7 +18,7 @@ pub view MarkButtons(person: Person) {
         class="plain"
         aria-label="Mark {name_of(person)} {denial(role)}"
         aria-pressed={docket.file.marks.has(Mark { person, role })}
-        on.click={court.toggle_mark(Mark { person, role })}
+        on.click={game.toggle_mark(Mark { person, role })}
       >
         <Symbol role={role}/>
       </button>

@@ -1,47 +1,47 @@
-// What the stage shows, which follows from the state of the court.
+// What the stage shows, which follows from the state of the game.
 import ./acting
 import ./booth { Occupant }
 import ./charge { Charge, Seat }
-import ./court
 import ./docket
+import ./game
 import ./smell { Group }
 
-pub live act = if court.report is some(report) {
+pub live act = if game.report is some(report) {
   acting.announcing(report.outcome)
-} else if court.is_sniffing {
+} else if game.is_sniffing {
   acting.inhaling
-} else if court.reaction is some(latest) {
-  reaction = acting.reacting_to(latest.verdict, court.sniffs)
-  if court.is_solved {
+} else if game.reaction is some(latest) {
+  reaction = acting.reacting_to(latest.verdict, game.sniffs)
+  if game.is_solved {
     acting.settling(reaction)
-  } else if court.is_nose_spent {
+  } else if game.is_nose_spent {
     acting.giving_out(docket.court, reaction)
   } else {
     reaction
   }
-} else if court.mode == :accusing {
-  acting.awaiting_names(court.is_nose_spent)
+} else if game.mode == :accusing {
+  acting.awaiting_names(game.is_nose_spent)
 } else {
-  acting.between_sniffs(docket.court, court.sniffs)
+  acting.between_sniffs(docket.court, game.sniffs)
 }
 
 // A group stays in the booth to hear its verdict.
-pub live occupants = if court.report is some(report) {
+pub live occupants = if game.report is some(report) {
   with_placards(Charge.of(report.truth))
-} else if court.reaction is some(latest) {
+} else if game.reaction is some(latest) {
   without_placards(latest.group)
-} else if court.mode == :accusing {
-  with_placards(court.charge)
+} else if game.mode == :accusing {
+  with_placards(game.charge)
 } else {
-  without_placards(court.booth)
+  without_placards(game.booth)
 }
 
 // The words over the booth.
-pub live sign: Text = if court.report is not none {
+pub live sign: Text = if game.report is not none {
   "The truth"
-} else if court.reaction is some(latest) {
+} else if game.reaction is some(latest) {
   latest.verdict.name
-} else if court.mode == :accusing {
+} else if game.mode == :accusing {
   "The accused"
 } else if @occupants.is_empty() {
   "Vacant"

@@ -3,8 +3,8 @@ import browser
 import icons { Icon }
 import widgets/toasts
 import ./case_list { effort }
-import ./court
 import ./docket
+import ./game
 import ./smell { Verdict }
 import ./summary { summary_of }
 import ./trial { Outcome }
@@ -23,7 +23,7 @@ table emoji(verdict: Verdict) -> Str {
 fn copy_result(outcome: Outcome) {
   lines = [
     "The Deodorant Judge, {docket.court.title}, case {docket.case.number}: {outcome.name} ({effort(summary_of(docket.file))})",
-    court.sniffs.map(sniff => emoji(sniff.verdict)).join(""),
+    game.sniffs.map(sniff => emoji(sniff.verdict)).join(""),
     "{window.origin}{window.location.pathname}{docket.link_to(docket.case)}",
   ]
 

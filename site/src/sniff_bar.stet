@@ -1,21 +1,21 @@
 // The controls for a sniff, and a forecast of what it would settle.
 import icons { Icon }
-import ./court
 import ./docket
+import ./game
 import ./notebook { Notebook }
 import ./smell { Group }
 
 pub view SniffBar() {
   <div class="action-bar">
-    if court.notebook is some(notebook) { <Forecast notebook={notebook}/> }
-    <button disabled={not court.can_sniff} on.click={court.fill_booth(Group())}>
+    if game.notebook is some(notebook) { <Forecast notebook={notebook}/> }
+    <button disabled={not game.can_sniff} on.click={game.fill_booth(Group())}>
       "Empty the booth"
     </button>
     if docket.court.is_aided {
       <button
         data-tip="She picks a good group, using only your notebook"
-        disabled={not court.can_ask_clerk}
-        on.click={court.ask_clerk()}
+        disabled={not game.can_ask_clerk}
+        on.click={game.ask_clerk()}
       >
         <Icon name={icons.lightbulb}/>
         "Ask the clerk ({docket.file.hints_left()})"
@@ -24,8 +24,8 @@ pub view SniffBar() {
     <button
       id="main-action"
       class="main-action"
-      disabled={not court.can_sniff}
-      on.click={court.sniff()}
+      disabled={not game.can_sniff}
+      on.click={game.sniff()}
     >
       "Sniff"
     </button>
@@ -33,10 +33,10 @@ pub view SniffBar() {
 }
 
 view Forecast(notebook: Notebook) {
-  live forecast = notebook.forecast(court.booth)
+  live forecast = notebook.forecast(game.booth)
 
   <div class="forecast">
-    if court.booth.is_empty() {
+    if game.booth.is_empty() {
       <p>"The best groups are as likely to stink as to pass."</p>
     } else if @forecast.if_stinks == 0 or @forecast.if_passes == 0 {
       <p class="wasted">

@@ -1,18 +1,18 @@
 // The notebook's grid, with a row for each sniff and a column for each volunteer.
 import ./cast { initial_of, name_of, names_of }
-import ./court
 import ./docket
+import ./game
 import ./notebook { Sniff }
 import ./smell { Group, Person, Role }
 
 // The columns that are lit up are the player's theory, or the truth once it's known.
-live featured = if court.report is some(report) { some(report.truth) } else { court.theory }
+live featured = if game.report is some(report) { some(report.truth) } else { game.theory }
 
 fn is_featured(person: Person, role: Role) -> Bool { @featured?.names(person, role) else false }
 
 pub view SniffGrid() {
-  live progress = court.notebook?.progress()
-  live cleared = Group.of(court.notebook?.people_who_are(:cleared) else [])
+  live progress = game.notebook?.progress()
+  live cleared = Group.of(game.notebook?.people_who_are(:cleared) else [])
 
   <table class="sniff-grid" aria-label="Sniffs">
     <colgroup>
@@ -36,7 +36,7 @@ pub view SniffGrid() {
     </thead>
     <tbody>
       for position in 0..docket.court.sniff_limit {
-        if court.sniffs.get(position) is some(sniff) {
+        if game.sniffs.get(position) is some(sniff) {
           <SniffRow
             position={position}
             sniff={sniff}
@@ -44,10 +44,10 @@ pub view SniffGrid() {
             cleared={@cleared}
           />
         } else {
-          is_next = position == court.sniffs.size and court.report is none
+          is_next = position == game.sniffs.size and game.report is none
           <tr class="penciled">
             <th scope="row">{position + 1}</th>
-            <Cells group={if is_next { court.booth } else { Group() }} cleared={@cleared}/>
+            <Cells group={if is_next { game.booth } else { Group() }} cleared={@cleared}/>
             <td colspan={if @progress is none { 1 } else { 2 }}></td>
           </tr>
         }
@@ -58,8 +58,8 @@ pub view SniffGrid() {
 
 view SniffRow(position: Int, sniff: Sniff, left: Size?, cleared: Group) {
   live is_objection =
-    court.notebook is not none and court.theory is some(theory) and not sniff.agrees_with(theory)
-  live is_masked = court.report is some(report) and report.truth.masks(sniff.group)
+    game.notebook is not none and game.theory is some(theory) and not sniff.agrees_with(theory)
+  live is_masked = game.report is some(report) and report.truth.masks(sniff.group)
 
   <tr class="inked {sniff.verdict.name}" class.objection={@is_objection}>
     <th scope="row">
@@ -67,8 +67,8 @@ view SniffRow(position: Int, sniff: Sniff, left: Size?, cleared: Group) {
         class="plain reuse"
         aria-label="Reuse group {position + 1}"
         data-tip="Put back in the booth: {names_of(sniff.group.members())}"
-        disabled={not court.can_fill_booth}
-        on.click={court.fill_booth(sniff.group)}
+        disabled={not game.can_fill_booth}
+        on.click={game.fill_booth(sniff.group)}
       >
         {position + 1}
       </button>

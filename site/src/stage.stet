@@ -1,15 +1,15 @@
 // The courtroom scene, and the judge's words under it.
 import ./booth { Booth }
 import ./cast { names_of }
-import ./court
 import ./docket
+import ./game
 import ./judge { Judge }
 import ./scene
 import ./smell { Verdict }
 
 pub view Stage() {
   live people = scene.occupants.map(occupant => occupant.person)
-  live verdict = court.reaction?.verdict
+  live verdict = game.reaction?.verdict
 
   <svg
     class="stage"
@@ -22,12 +22,12 @@ pub view Stage() {
       people={scene.occupants}
       sign={scene.sign}
       verdict={@verdict}
-      is_sniffing={court.is_sniffing}
+      is_sniffing={game.is_sniffing}
     />
     <g transform="translate(655 120)">
       <Judge
         mood={scene.act.mood}
-        soreness={F64(court.sniffs.size) / F64(docket.court.sniff_limit)}
+        soreness={F64(game.sniffs.size) / F64(docket.court.sniff_limit)}
       />
     </g>
     <Bench is_wilted={@verdict == some(:stinks)}/>

@@ -1,4 +1,4 @@
-// One game: a hidden truth, up to a dozen sniffs, one accusation and a report.
+// One case as it's tried: a hidden truth, up to a dozen sniffs, one accusation and a report.
 import json { Json }
 import random
 import ./courts { Court }

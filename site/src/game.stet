@@ -54,7 +54,7 @@ pub live theory =
   @report?.accusation else (if @mode == :accusing { @charge.explanation() } else { none })
 
 // Nothing that was half done in one case carries over to another.
-task clear_the_court {
+task start_afresh {
   restart on docket.case
 
   sniff.stop()
