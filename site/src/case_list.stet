@@ -8,23 +8,23 @@ import ./summary { Summary, summaries_of, tally }
 import ./trial { Outcome }
 
 pub view CaseList(on.close) {
-  live files = summaries_of(docket.archive)
+  live summaries = summaries_of(docket.archive)
 
   <dialog.Dialog aria-label="Case files" on.close={on.close()}>
     <h2>"Case files"</h2>
-    <Tallies files={@files}/>
-    if @files.is_empty() {
+    <Tallies summaries={@summaries}/>
+    if @summaries.is_empty() {
       <p>"Nothing is on file yet. A case is filed at its first sniff."</p>
     }
     <ul class="files">
-      for file in @files {
-        status = status_of(file)
-        <li class.open={file.outcome is none}>
-          <a href={docket.link_to(file.case)} on.click={on.close()}>
-            "{file.case.court.title}, case {file.case.number}"
+      for summary in @summaries {
+        status = status_of(summary)
+        <li class.open={summary.outcome is none}>
+          <a href={docket.link_to(summary.case)} on.click={on.close()}>
+            "{summary.case.court.title}, case {summary.case.number}"
           </a>
-          <span class="muted">{effort(file)}</span>
-          if file.remaining is some(count) {
+          <span class="muted">{effort(summary)}</span>
+          if summary.remaining is some(count) {
             <span class="count">
               {count.with_commas()}
               if count == 1 { " explanation left" } else { " explanations left" }
@@ -49,12 +49,15 @@ pub view CaseList(on.close) {
   </dialog.Dialog>
 }
 
-view Tallies(files: [Summary]) {
+view Tallies(summaries: [Summary]) {
   live columns = [data_table.column("court", "Court", sortable: false)]
     + Outcome.all.map(it => data_table.column(it.name, it.name, sortable: false, numeric: true))
 
-  live tallies =
-    data_table.table(Court.all.map(court => tally(files, court)), row => row.court.name, @columns)
+  live tallies = data_table.table(
+    Court.all.map(court => tally(summaries, court)),
+    row => row.court.name,
+    @columns,
+  )
 
   <data_table.Table table={@tallies} label="Outcomes in each court" cards={false} class="tally">
     view cell(row, field) {
@@ -67,7 +70,12 @@ view Tallies(files: [Summary]) {
   </data_table.Table>
 }
 
-pub fn effort(file: Summary) -> Text {
-  hints = if file.case.court.is_aided { file.hints.with_noun("hint", "hints") } else { "unaided" }
-  "{file.sniffs.with_noun("sniff", "sniffs")}, {hints}"
+pub fn effort(summary: Summary) -> Text {
+  hints = if summary.case.court.is_aided {
+    summary.hints.with_noun("hint", "hints")
+  } else {
+    "unaided"
+  }
+
+  "{summary.sniffs.with_noun("sniff", "sniffs")}, {hints}"
 }

@@ -13,33 +13,33 @@ pub table Status  | label: Str        | headline: Str {
 }
 
 // A Night Court case has no count, so it's never called ready, which would give its proof away.
-pub fn status_of(file: Summary) -> Status {
-  match file.outcome {
+pub fn status_of(summary: Summary) -> Status {
+  match summary.outcome {
     some(:proved) => :proved
     some(:lucky) => :lucky
     some(:wrong) => :wrong
-    none if file.remaining is some(1) => :ready_to_accuse
-    none if file.sniffs == file.case.court.sniff_limit => :out_of_sniffs
+    none if summary.remaining is some(1) => :ready_to_accuse
+    none if summary.sniffs == summary.case.court.sniff_limit => :out_of_sniffs
     none => :open
   }
 }
 
 // The news comes first, since a narrow tab shows only the start of its title.
-pub fn title_of(file: Summary) -> Text {
-  status = status_of(file)
-  news: Text = if status == :open and file.remaining is some(count) {
+pub fn title_of(summary: Summary) -> Text {
+  status = status_of(summary)
+  news: Text = if status == :open and summary.remaining is some(count) {
     "{count.with_commas()} left"
   } else {
     status.headline
   }
 
-  "{news} · {file.case.court.title}, case {file.case.number} · The Deodorant Judge"
+  "{news} · {summary.case.court.title}, case {summary.case.number} · The Deodorant Judge"
 }
 
 // The status is the first that applies to the case as its own page has it.
 pub proof fn status_agrees_with_page(file: CaseFile) {
-  claim if file.replay() returns trial and summary_of(file) returns row {
-    status_of(row) == match trial.report()?.outcome {
+  claim if file.replay() returns trial and summary_of(file) returns summary {
+    status_of(summary) == match trial.report()?.outcome {
       some(:proved) => Status.proved
       some(:lucky) => Status.lucky
       some(:wrong) => Status.wrong
@@ -52,8 +52,8 @@ pub proof fn status_agrees_with_page(file: CaseFile) {
 
 // A player who is told that a case is ready never has to guess.
 pub proof fn ready_means_proof(file: CaseFile) {
-  claim if file.replay() returns trial and summary_of(file) returns row {
-    if status_of(row) == :ready_to_accuse { trial.notebook.proves(culprits_of(file.case())) }
+  claim if file.replay() returns trial and summary_of(file) returns summary {
+    if status_of(summary) == :ready_to_accuse { trial.notebook.proves(culprits_of(file.case())) }
   }
 }
 
@@ -62,7 +62,9 @@ pub proof fn ready_means_proof(file: CaseFile) {
 pub proof fn night_gives_nothing_away(file: CaseFile, other: CaseFile) {
   require file.court == :night and file.accusation is none and other.accusation is none
   require other.case() == file.case() and other.advised == file.advised
-  claim if summary_of(file) returns row and summary_of(other) returns other_row {
-    if row.sniffs == other_row.sniffs { row == other_row and title_of(row) == title_of(other_row) }
+  claim if summary_of(file) returns summary and summary_of(other) returns other_summary {
+    if summary.sniffs == other_summary.sniffs {
+      summary == other_summary and title_of(summary) == title_of(other_summary)
+    }
   }
 }

@@ -61,28 +61,28 @@ pub fn summary_of(file: CaseFile) -> Summary {
 // The player's record, with the latest case first.
 pub fn summaries_of(archive: Archive) -> List<Summary> {
   // Every case on file is listed once, as it would be if it were opened.
-  claim every case: Case { result.any(row => row.case == case) == archive.has(case) }
-  claim result.all_distinct(row => row.case)
-  claim every row in result { row == summary_of(archive.file(row.case)) }
+  claim every case: Case { result.any(summary => summary.case == case) == archive.has(case) }
+  claim result.all_distinct(summary => summary.case)
+  claim every summary in result { summary == summary_of(archive.file(summary.case)) }
 
-  var rows = List<Summary>(), listed = Set<Case>()
+  var summaries = List<Summary>(), listed = Set<Case>()
   for at, file in archive.files {
     invariant every case: Case {
       listed.has(case) == archive.files[..at].any(it => it.case() == case)
     }
 
-    invariant every case: Case { listed.has(case) == rows.any(row => row.case == case) }
+    invariant every case: Case { listed.has(case) == summaries.any(it => it.case == case) }
 
-    invariant rows.all_distinct(row => row.case)
-    invariant every row in rows { row == summary_of(archive.file(row.case)) }
+    invariant summaries.all_distinct(summary => summary.case)
+    invariant every summary in summaries { summary == summary_of(archive.file(summary.case)) }
 
     if not listed.has(file.case()) {
       listed.add(file.case())
-      rows.push(summary_of(file))
+      summaries.push(summary_of(file))
     }
   }
 
-  rows.reversed()
+  summaries.reversed()
 }
 
 // How many of a court's cases ended in each way.
@@ -90,14 +90,14 @@ pub data Tally { court: Court, proved: Size, lucky: Size, wrong: Size }
 
 pub Tally is fields.Fields
 
-pub fn tally(rows: [Summary], court: Court) -> Tally {
-  spec own = rows.filter(row => row.case.court == court)
+pub fn tally(summaries: [Summary], court: Court) -> Tally {
+  spec own = summaries.filter(summary => summary.case.court == court)
   claim result.court == court
-  claim result.proved == own.count(row => row.outcome == some(:proved))
-  claim result.lucky == own.count(row => row.outcome == some(:lucky))
-  claim result.wrong == own.count(row => row.outcome == some(:wrong))
+  claim result.proved == own.count(summary => summary.outcome == some(:proved))
+  claim result.lucky == own.count(summary => summary.outcome == some(:lucky))
+  claim result.wrong == own.count(summary => summary.outcome == some(:wrong))
 
-  outcomes = rows.filter(row => row.case.court == court).map(row => row.outcome)
+  outcomes = summaries.filter(it => it.case.court == court).map(it => it.outcome)
   Tally {
     court,
     proved: outcomes.count(it => it == some(:proved)),
