@@ -10,20 +10,21 @@ import ./notebook { Notebook }
 import ./notebook_page { NotebookPage }
 import ./progress { title_of }
 import ./report_sheet { ReportSheet }
+import ./saving
 import ./sound
 import ./stage { Stage }
 import ./summary { summary_of }
 
 // No handler spends the only accusation unless the notebook proves those names, or the player has
 // been warned and has said yes.
-claim before docket.record(move) {
+claim before saving.record(_, move) {
   if move is :accuse(names) {
     Notebook.proves(_, names) returned true or dialog.confirm returned true
   }
 }
 
 // Nothing else is saved but the mute button's setting, so no handler can go around the archive.
-claim never uses Storage.set except [docket.record, sound.toggle]
+claim never uses Storage.set except [saving.record, sound.toggle]
 
 view Page() {
   <title>{title_of(summary_of(docket.file))}</title>
@@ -40,10 +41,10 @@ view Page() {
       </div>
       <NotebookPage/>
     </main>
-    if docket.is_warning {
+    if saving.is_warning_of_failed_save {
       <p class="save-warning" role="alert">
         <span>"Your changes couldn't be saved on this device."</span>
-        <button class="plain" on.click={docket.dismiss_warning()}>"Dismiss"</button>
+        <button class="plain" on.click={saving.dismiss_failed_save_warning()}>"Dismiss"</button>
       </p>
     }
     <ConfirmDialog/>

@@ -4,11 +4,12 @@ import widgets/dialog
 import ./courts { Court }
 import ./docket
 import ./progress { status_of }
+import ./saving
 import ./summary { Summary, summaries_of, tally }
 import ./trial { Outcome }
 
 pub view CaseList(on.close) {
-  live summaries = summaries_of(docket.archive)
+  live summaries = summaries_of(saving.archive)
 
   <dialog.Dialog aria-label="Case files" on.close={on.close()}>
     <h2>"Case files"</h2>

@@ -3,6 +3,7 @@ import widgets/dialog
 import ./cast { name_of }
 import ./charge { Seat }
 import ./game
+import ./saving
 import ./wording { assessment }
 
 pub view ChargeBar() {
@@ -48,7 +49,11 @@ action accuse() {
 
   theory = game.theory else return
   seen = game.sniffs
-  if not game.is_still_open_with(seen) { return }
+
+  // This tab may have missed another's sniff or accusation, so it looks before it asks, and again
+  // before it accuses.
+  saving.catch_up()
+  if not game.is_open_with(seen) { return }
   is_sure = match game.notebook {
     some(notebook) if notebook.proves(theory) => true
     some(notebook) => await dialog.confirm(
@@ -65,7 +70,9 @@ action accuse() {
     )
   }
 
-  if is_sure and game.is_still_open_with(seen) { game.accuse(theory) }
+  if not is_sure { return }
+  saving.catch_up()
+  if game.is_open_with(seen) { game.accuse(theory) }
 }
 
 // The question was about the notebook as it stood, and goes with the action that asked it.

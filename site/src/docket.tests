@@ -1,5 +1,6 @@
 import json
 import test_tabs { css, open_tab, wait }
+import ./archive { Archive }
 import ./case_file { CaseFile }
 import ./damage { Damage }
 import ./playing {

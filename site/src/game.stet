@@ -1,9 +1,10 @@
 // The state of the game on the screen, and everything that the player can do to it.
-import ./case_file { Mark }
+import ./case_file { Mark, Move }
 import ./charge { Charge, Seat }
 import ./clerk
 import ./docket
 import ./notebook { Sniff }
+import ./saving
 import ./smell { Explanation, Group, Person }
 import ./sound
 
@@ -88,7 +89,7 @@ pub fn fill_booth(group: Group) {
 pub fn ask_clerk() {
   if not @can_ask_clerk { return }
   group = clerk.suggestion(@notebook else return) else return
-  docket.record(:hint)
+  record(:hint)
   fill_booth(group)
 }
 
@@ -98,14 +99,14 @@ pub action sniff() {
   if @booth.is_empty() { return }
   sound.play_sniff()
   await sleep(sniff_time)
-  docket.record(:sniff(@booth))
+  record(:sniff(@booth))
   @sent_in = @booth
   if @reaction is some(latest) { sound.play_verdict(latest.verdict) }
   @booth = Group()
   if @is_solved { @chosen_mode = :accusing }
 }
 
-pub fn toggle_mark(mark: Mark) { docket.record(:mark(mark, not docket.file.marks.has(mark))) }
+pub fn toggle_mark(mark: Mark) { record(:mark(mark, not docket.file.marks.has(mark))) }
 
 pub fn open_seat(seat: Seat) { @charge.open_seat = seat }
 
@@ -115,13 +116,11 @@ pub fn adopt(explanation: Explanation) {
   @charge = Charge.of(explanation)
 }
 
-// Whether the case is still open with just these sniffs, whatever other tabs have done.
-pub fn is_still_open_with(seen: [Sniff]) -> Bool {
-  docket.catch_up()
-  @report is none and @sniffs == seen
-}
+pub fn is_open_with(seen: [Sniff]) -> Bool { @report is none and @sniffs == seen }
 
 pub fn accuse(accusation: Explanation) {
-  docket.record(:accuse(accusation))
+  record(:accuse(accusation))
   if @report is some(report) { sound.play_outcome(report.outcome) }
 }
+
+fn record(move: Move) { saving.record(docket.case, move) }

@@ -83,6 +83,14 @@ test "when two tabs have moved in one case, the saved moves stand, and the other
   )
 }
 
+test "a move that changes nothing counts as saved, so another tab's next move drops nothing" {
+  (one, other) = (open_case_two(), open_case_two())
+  one.click("Ask the clerk (3)")
+  one.click("Ask the clerk (2)")
+  sniff(other, "Cleo")
+  expect one.texts(css(".inked .member")) == ["C"] and not one.has_text(css("body"), "dropped")
+}
+
 test "a warning that was dismissed comes back with the next move that can't be saved" {
   tab = open_case_two()
   sniff_unsaved(tab, "Cleo")
