@@ -61,7 +61,10 @@ pub fn summary_of(file: CaseFile) -> Summary {
 // The player's record, with the latest case first.
 pub fn summaries_of(archive: Archive) -> List<Summary> {
   // Every case on file is listed once, as it would be if it were opened.
-  claim every case: Case { result.any(summary => summary.case == case) == archive.has(case) }
+  claim every case: Case {
+    result.any(summary => summary.case == case) == archive.has(case)
+  }
+
   claim result.all_distinct(summary => summary.case)
   claim every summary in result { summary == summary_of(archive.file(summary.case)) }
 
