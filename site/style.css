@@ -99,46 +99,19 @@ dialog h2 { font: 700 1.6rem var(--font-heading) }
 
 @media (width < 640px) {
   .game { padding: 0 6px 12px }
-}
-
-/* On a phone, the stage gets the height that the masthead, the speech and the desk leave over. */
-.game:has(.lineup) { --beside-stage: 522px }
-.game:has(.lineup.of-20) { --beside-stage: 610px }
-
-/* With three rows of volunteers, a short phone has to save some height on each part. */
-@media (width < 640px) and (height < 740px) {
-  .game:has(.lineup.of-20) {
-    --beside-stage: 556px;
-
-    .speech { min-height: 4rem; padding-block: 2px; font-size: 0.82rem; line-height: 1.15 }
-    .speech strong { font-size: 1rem }
-    .desk { padding-top: 0 }
-    .desk [role="tab"] { height: 36px; min-height: 0 }
-    .lineup .portrait { height: 38px }
-  }
-}
-
-/* The pencil's buttons are taller than the odds that they replace. */
-.game.unaided .lineup .portrait { height: clamp(36px, 8vh - 8px, 72px) }
-
-/* A player who is deducing needs the volunteers and the whole grid in view together. */
-@media (width < 640px) {
   .game.unaided { padding-bottom: 4px }
   .game.unaided > main { gap: 4px }
-  .game.unaided .stage { max-height: max(70px, 100vh - 720px) }
-  .game.unaided .speech { min-height: 3.5rem; padding-block: 2px; font-size: 0.82rem; line-height: 1.15 }
-  .game.unaided .speech strong { font-size: 1rem }
-  .game.unaided .desk { padding-top: 0 }
-  .game.unaided .desk [role="tab"] { height: 36px; min-height: 0 }
-  .game.unaided .desk [role="tabpanel"] { padding-top: 5px }
-  .game.unaided .lineup .portrait { height: 34px }
-  .game.unaided .action-bar { gap: 4px 8px; margin-top: 0; padding-block: 6px 8px }
-  .game.unaided .action-bar button { height: 40px; min-height: 0 }
-  .game.unaided .assessment { font-size: 0.85rem }
-  .game.unaided .notebook { padding-block: 2px 6px; background: var(--paper) }
-  .game.unaided .notebook > header { position: absolute; clip-path: inset(50%) }
-  .game.unaided .notebook .footnote { display: none }
-  .game.unaided .sniff-grid :is(th, td) { height: 23px }
+  .unaided .action-bar { gap: 4px 8px; margin-top: 0; padding-block: 6px 8px }
+  .unaided .action-bar button { height: 40px; min-height: 0 }
+}
+
+/* The courtroom is tight when a phone has too little height for its layout (src/layout.stet).
+   Each view's own sheet says what it then gives up, under `@container tight`. */
+@media (width < 640px) {
+  .unaided .courtroom { container: tight / inline-size }
+}
+@media (width < 640px) and (height < 740px) {
+  .crowded .courtroom { container: tight / inline-size }
 }
 
 @media (prefers-reduced-motion: reduce) {

@@ -5,6 +5,7 @@ import ./desk { Desk }
 import ./docket
 import ./game
 import ./keys
+import ./layout { layout_of }
 import ./masthead { Masthead }
 import ./notebook { Notebook }
 import ./notebook_page { NotebookPage }
@@ -27,8 +28,10 @@ claim before saving.record(_, move) {
 claim never uses Storage.set except [saving.record, sound.toggle]
 
 view Page() {
+  live layout = layout_of(docket.court, game.report is not none)
+
   <title>{title_of(summary_of(docket.file))}</title>
-  <div class="game light" class.unaided={game.notebook is none} on.keydown={keys.press(event)}>
+  <div class="game light {@layout.name}" on.keydown={keys.press(event)}>
     <Masthead/>
     <main>
       <div class="courtroom sheet">

@@ -19,3 +19,7 @@
 .seat[aria-pressed="true"] { border: 2px solid var(--ink); box-shadow: 0 0 0 3px var(--brass) }
 
 .assessment { flex-basis: 100%; margin: 0; font: 1rem/1.2 var(--font-heading) }
+
+@media (width < 640px) {
+  :global(.unaided) .assessment { font-size: 0.85rem }
+}

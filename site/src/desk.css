@@ -17,3 +17,9 @@
   .nose-meter { font-size: 0.95rem }
   .desk-top :global(.legend) { order: 1; width: 100%; justify-content: center }
 }
+
+@container tight (width < 640px) {
+  .desk { padding-top: 0 }
+  .desk :global([role="tab"]) { height: 36px; min-height: 0 }
+  :global(.unaided) .desk :global([role="tabpanel"]) { padding-top: 5px }
+}

@@ -29,7 +29,20 @@
   translate: 0 -3px;
 }
 
-.volunteer :global(.portrait) { height: clamp(42px, 8vh, 72px) }
+/* An unaided portrait is shorter, since the pencil's buttons are taller than the odds that they replace. */
+.volunteer :global(.portrait) { height: var(--portrait-height) }
+.lineup { --portrait-height: clamp(42px, 8vh, 72px) }
+:global(.unaided) .lineup { --portrait-height: clamp(36px, 8vh - 8px, 72px) }
+
+@media (width < 640px) {
+  .lineup { --portrait-height: 46px }
+}
+
+@container tight (width < 640px) {
+  :global(.crowded) .lineup { --portrait-height: 38px }
+  :global(.unaided) .lineup { --portrait-height: 34px }
+}
+
 .name { background: white; font-size: 0.85rem; font-weight: 700; line-height: 1.45; text-align: center }
 
 /* A cleared volunteer fades, but can still be sent in. */
@@ -50,7 +63,6 @@
   .of-8 { --across: 4 }
   .of-20 { --across: 7 }
   .volunteer { border-width: 1px; border-radius: 8px }
-  .volunteer :global(.portrait) { height: 46px }
   .name { font-size: 0.78rem }
   .notes { font-size: min(0.68rem, 2.8vw); letter-spacing: -0.03em }
 }

@@ -23,4 +23,9 @@ h2 { margin: 0; font: 700 1.5rem var(--font-heading) }
 
 @media (width < 640px) {
   .notebook { padding-inline: 8px }
+
+  /* Only the grid is left, so that it fits below the desk. Screen readers still get the heading. */
+  :global(.unaided) .notebook { padding-block: 2px 6px; background: var(--paper) }
+  :global(.unaided) header { position: absolute; clip-path: inset(50%) }
+  :global(.unaided) .footnote { display: none }
 }

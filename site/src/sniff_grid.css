@@ -28,4 +28,5 @@ th.cleared { color: #998b80; font-weight: 400; text-decoration: line-through }
   .sniff-grid { font-size: 0.7rem }
   .verdict { width: 47px; padding-left: 3px }
   .left { width: 32px }
+  :global(.unaided) :is(th, td) { height: 23px }
 }

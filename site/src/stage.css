@@ -1,6 +1,40 @@
-.stage { display: block; width: 100%; max-height: max(190px, 100vh - 496px); user-select: none }
-/* The controls are taller on a touch screen. */
-@media (pointer: coarse) { .stage { max-height: max(190px, 100vh - 520px) } }
+/* The stage gets the height that the window has left after --rest, but never less than --least.
+   --rest is the sum of these heights, with the desk at its tallest, and a few pixels to spare.
+
+                         masthead  speech  desk  notebook  gaps  --rest
+   wide, with a mouse          53      58   364              20     496
+   wide, with touch            64      58   376              20     520
+   phone, ordinary             62      80   380                     522
+   phone, crowded              62      80   467                     610
+   phone, crowded, tight       62      64   425                     556
+   phone, unaided              62      56   304       285     8     720 */
+.stage {
+  --least: 190px;
+  --window: 100vh;
+  --rest: 496px;
+
+  display: block;
+  width: 100%;
+  max-height: max(var(--least), var(--window) - var(--rest));
+  user-select: none;
+}
+
+@media (pointer: coarse) {
+  .stage { --rest: 520px }
+}
+
+/* 100svh is the height that's left while a phone's browser shows its own bars. */
+@media (width < 640px) {
+  .stage { --least: 90px; --window: 100svh }
+  :global(.ordinary) .stage { --rest: 522px }
+  :global(.crowded) .stage { --rest: 610px }
+  :global(.unaided) .stage { --least: 70px; --window: 100vh; --rest: 720px }
+  :global(.closed) .stage { --rest: 0px }
+}
+
+@container tight (width < 640px) {
+  :global(.crowded) .stage { --rest: 556px }
+}
 
 .wallpaper { stroke: #e9cc92; stroke-width: 260; stroke-dasharray: 22 }
 .panels { stroke: #a8693e; stroke-width: 56; stroke-dasharray: 58 20 }
@@ -33,7 +67,12 @@
 .speech strong { flex: none; color: var(--brass); font-size: 1.35rem }
 
 @media (width < 640px) {
-  .stage { max-height: max(90px, 100svh - var(--beside-stage, 0px)) }
   .speech { gap: 10px; min-height: 5rem; padding: 4px 12px; font-size: 0.92rem; line-height: 1.2 }
   .speech strong { max-width: 5.6rem; font-size: 1.1rem }
+}
+
+@container tight (width < 640px) {
+  .speech { min-height: 4rem; padding-block: 2px; font-size: 0.82rem; line-height: 1.15 }
+  .speech strong { font-size: 1rem }
+  :global(.unaided) .speech { min-height: 3.5rem }
 }
