@@ -1,5 +1,6 @@
 import test_tabs { css }
 import ./playing { guess, open_case_two, prove_case_two, sitting, sniff, tally_of }
+import ./test_saves { store_text }
 
 with test_tabs
 
@@ -36,24 +37,34 @@ test "the files count each outcome, and lead back to a case that was left open" 
 
 test "the list says what each case's report says, whatever the save says" {
   set_time_limit(120s)
-  names = `"accusation":{"first":2,"second":14,"cologne":5}`
-  proof = `"groups":[[2],[14],[2,5]]`
-  (files, outcome, effort) = each(
-    (`{"number":2,"groups":[[2]],"outcome":"proved",` + names + "}", "lucky", "1 sniff"),
-    (`{"number":2,"outcome":"wrong",` + proof + "," + names + "}", "proved", "3 sniffs"),
-    (`{"number":2,"outcome":"proved",` + proof + "}", "open", "3 sniffs"),
+  (edited, outcome, effort) = each(
+    (
+      `{"files":[{"number":2,"groups":[[2]],"outcome":"proved","accusation":{"first":2,"second":14,"cologne":5}}]}`,
+      "lucky",
+      "1 sniff",
+    ),
+    (
+      `{"files":[{"number":2,"outcome":"wrong","groups":[[2],[14],[2,5]],"accusation":{"first":2,"second":14,"cologne":5}}]}`,
+      "proved",
+      "3 sniffs",
+    ),
+    (`{"files":[{"number":2,"outcome":"proved","groups":[[2],[14],[2,5]]}]}`, "open", "3 sniffs"),
     // The judge takes neither an empty group nor a thirteenth, which here would have been proof.
     (
-      `{"number":2,"groups":[[],[2],` + "[14],".repeat(11) + "[2,5]]," + names + "}",
+      `{"files":[{"number":2,"groups":[[],[2],[14],[14],[14],[14],[14],[14],[14],[14],[14],[14],[14],[2,5]],"accusation":{"first":2,"second":14,"cologne":5}}]}`,
       "lucky",
       "12 sniffs",
     ),
     // Of two files for one case, the first is the one that opens.
-    (`{"number":2,` + names + `},{"number":2,` + proof + "," + names + "}", "lucky", "0 sniffs"),
+    (
+      `{"files":[{"number":2,"accusation":{"first":2,"second":14,"cologne":5}},{"number":2,"groups":[[2],[14],[2,5]],"accusation":{"first":2,"second":14,"cologne":5}}]}`,
+      "lucky",
+      "0 sniffs",
+    ),
   )
 
   tab = open_case_two()
-  tab.store(:local, "deodorant-judge.cases", `{"files":[` + files + "]}")
+  store_text(tab, edited)
   tab.reload()
   expect (tab.texts(css(".stamp")).first() else "open") == outcome
   tab.click("Case files")

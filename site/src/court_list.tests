@@ -1,5 +1,7 @@
 import test_tabs { BrowserTab, css, wait }
+import ./case_file { CaseFile }
 import ./playing { guess, name_culprits, open_case_two, pick, sitting, sniff }
+import ./test_saves { ada_alone, store_files }
 
 with test_tabs
 
@@ -39,7 +41,7 @@ test "choosing a court returns to its latest case while that's open, and then to
 test "nothing that's half done follows the player to the same number in another court" {
   set_time_limit(120s)
   tab = open_case_two()
-  tab.store(:local, "deodorant-judge.cases", `{"files":[{"court":"small","number":2}]}`)
+  store_files(tab, [CaseFile { court: :small, number: 2 }])
   name_culprits(tab, "Tariq Sven Rosa")
   if each(some("Ada"), some("Tariq"), none) is some(name) {
     tab.click("Test a group")
@@ -60,12 +62,8 @@ test "nothing that's half done follows the player to the same number in another 
 test "going back to another court drops an unconfirmed accusation, even with both noses spent" {
   set_time_limit(120s)
   tab = open_case_two()
-  spent = `"number":2,"groups":[` + List.filled(12, "[0]").join(",") + "]}"
-  tab.store(
-    :local,
-    "deodorant-judge.cases",
-    `{"files":[{` + spent + `,{"court":"small",` + spent + "]}",
-  )
+  spent = CaseFile { court: :high, number: 2, groups: ada_alone(12) }
+  store_files(tab, [spent, CaseFile { ..spent, court: :small }])
   choose(tab, "Small Claims")
   pick(tab, "Bo Cleo Dev")
   tab.click("Accuse")

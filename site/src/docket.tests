@@ -7,6 +7,9 @@ import ./playing {
   guess, look_at_files, name_culprits, night_case, open_case_two, open_muted, pick, prove_case_two,
   sitting, sniff,
 }
+import ./test_saves {
+  replaced_text, save_of_texts, store_files, store_text, stored_text, unread_text,
+}
 
 with test_tabs
 
@@ -119,8 +122,7 @@ test "a move keeps a thousand other cases, and one from another tab" {
   set_time_limit(120s)
   (one, other) = (open_case_two(), open_case_two())
   numbers = List.filled_by(1000, at => 101 + at)
-  files = numbers.map(number => `{"number":` + "{number}" + `,"groups":[[0]]}`)
-  one.store(:local, "deodorant-judge.cases", `{"files":[` + files.join(",") + "]}")
+  store_files(one, numbers.map(number => CaseFile { number, groups: [[0]] }))
   other.visit("/?case=3")
   for tab in [one, other] { pick(tab, "Ada") }
   for tab in [one, other] { tab.click("Sniff") }
@@ -141,20 +143,18 @@ test "the game can be played when nothing can be saved" {
 test "a save that's damaged is passed over, and its text is kept" {
   tab = open_case_two()
   damaged = `{"files":[{"number":2,"groups":[[20]]}]}`
-  tab.store(:local, "deodorant-judge.cases", damaged)
+  store_text(tab, damaged)
   tab.reload()
   sniff(tab, "Cleo")
   expect tab.texts(css("td.left")) == ["342"]
-  expect tab.stored(:local, "deodorant-judge.cases.unread") == damaged
+  expect unread_text(tab) == damaged
 }
 
 test "a closed case stays closed when another case's file is damaged" {
   tab = open_case_two()
-  closed = `{"number":2,"accusation":{"first":0,"second":1,"cologne":2}}`
-  tab.store(
-    :local,
-    "deodorant-judge.cases",
-    `{"files":[` + closed + `,{"number":3,"groups":[[20]]}]}`,
+  store_text(
+    tab,
+    `{"files":[{"number":2,"accusation":{"first":0,"second":1,"cologne":2}},{"number":3,"groups":[[20]]}]}`,
   )
   tab.reload()
   expect tab.texts(css(".stamp")) == ["wrong"]
@@ -162,22 +162,22 @@ test "a closed case stays closed when another case's file is damaged" {
 
 test "later moves keep every file that can be read, and the text of one that can't" {
   set_time_limit(120s)
-  damaged = `{"files":[{"number":7},` + each(Damage.all).text + `,{"number":8,"groups":[[1]]}]}`
+  damaged = save_of_texts([`{"number":7}`, each(Damage.all).text, `{"number":8,"groups":[[1]]}`])
   tab = open_case_two()
-  tab.store(:local, "deodorant-judge.cases", damaged)
+  store_text(tab, damaged)
   tab.reload()
   for names in ["Cleo", "Otto"] { sniff(tab, names) }
-  expect json.decode<Archive>(tab.stored(:local, "deodorant-judge.cases") else "").files == [
+  expect json.decode<Archive>(stored_text(tab) else "").files == [
     CaseFile { number: 7 },
     CaseFile { number: 8, groups: [[1]] },
     CaseFile { number: 2, groups: [[2], [14]] },
   ]
-  expect tab.stored(:local, "deodorant-judge.cases.replaced") == damaged
+  expect replaced_text(tab) == damaged
 }
 
 test "an old link and an old save are the High Court's, and the same number elsewhere is new" {
   tab = open_case_two()
-  tab.store(:local, "deodorant-judge.cases", `{"files":[{"number":2,"groups":[[2]],"advised":[]}]}`)
+  store_text(tab, `{"files":[{"number":2,"groups":[[2]],"advised":[]}]}`)
   tab.visit("/?court=small&case=2")
   expect tab.texts(css(".remaining strong, .sniffs-left")) == ["10 sniffs left", "168"]
   sniff(tab, "Ada")
@@ -191,8 +191,12 @@ test "an old link and an old save are the High Court's, and the same number else
 test "an address without a good number leads to the open case of the court that it means" {
   set_time_limit(120s)
   tab = open_case_two()
-  files = `{"number":3},{"court":"small","number":4},{"court":"county","number":5}`
-  tab.store(:local, "deodorant-judge.cases", `{"files":[` + files + "]}")
+  store_files(tab, [
+    CaseFile { court: :high, number: 3 },
+    CaseFile { court: :small, number: 4 },
+    CaseFile { court: :county, number: 5 },
+  ])
+
   for (address, expected) in [
     ("/", "/?court=county&case=5"),
     ("/?from=a-friend", "/?court=county&case=5"),

@@ -1,6 +1,9 @@
 // The Night Court, where the page has to keep to itself what the sniffs imply.
 import test_tabs { BrowserTab, css, open_blank_tab }
+import ./case_file { CaseFile }
 import ./playing { name_culprits, night_case, open_muted, pick, sniff }
+import ./smell { Person }
+import ./test_saves { ada_alone, store_files }
 
 with test_tabs
 
@@ -63,10 +66,9 @@ fn impression(tab: BrowserTab) -> (Text, List<Int>) {
 }
 
 // Plays on from these groups, and notes what the page is like at each step.
-fn impressions(groups: Str, browser: Str) -> List<(Text, List<Int>)> {
+fn impressions(groups: [List<Person>], browser: Str) -> List<(Text, List<Int>)> {
   tab = open_muted(night_case, browser: browser)
-  file = `{"court":"night","number":594,"groups":` + groups + "}"
-  tab.store(:local, "deodorant-judge.cases", `{"files":[` + file + "]}")
+  store_files(tab, [CaseFile { court: :night, number: 594, groups }])
   pick(tab, "Edie")
   var seen: List<(Text, List<Int>)> = [impression(tab)]
   sniff(tab, "")
@@ -87,9 +89,10 @@ test "sniffs that prove the case look just like sniffs with the same verdicts th
   set_time_limit(120s)
 
   // With eight more groups, the sniff that settles it is the judge's last.
-  padding = ",[0]".repeat(each(0, 8))
-  (telling, idle) = ("[[2],[2,5]{padding}]", "[[4],[10,11]{padding}]")
-  expect impressions(telling, "first") == impressions(idle, "second")
+  padding = ada_alone(each(0, 8))
+  telling: List<List<Person>> = [[2], [2, 5]]
+  idle: List<List<Person>> = [[4], [10, 11]]
+  expect impressions(telling + padding, "first") == impressions(idle + padding, "second")
 }
 
 test "on a phone, the volunteers and the whole grid are on the screen together" {
@@ -99,8 +102,7 @@ test "on a phone, the volunteers and the whole grid are on the screen together" 
   tab.resize(390, 800)
   tab.visit(night_case)
   expect_to_fit(tab, 800.0)
-  spent = `{"court":"night","number":594,"groups":[` + List.filled(10, "[0]").join(",") + "]}"
-  tab.store(:local, "deodorant-judge.cases", `{"files":[` + spent + "]}")
+  store_files(tab, [CaseFile { court: :night, number: 594, groups: ada_alone(10) }])
   sniff(tab, "Lola")
   expect_to_fit(tab, 800.0)
   pick(tab, "Cleo Edie Femi")

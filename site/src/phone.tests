@@ -1,10 +1,10 @@
 // What can be seen on a small touch screen.
-import json
 import test_tabs { BrowserTab, css, open_blank_tab, wait }
 import ./case_file { CaseFile }
 import ./courts { Court }
 import ./playing { name_culprits, pick, sniff, tally_of }
 import ./smell { Explanation }
+import ./test_saves { ada_alone, store_files }
 import ./trial { Case, CaseNumber, Outcome, culprits_of }
 
 with test_tabs
@@ -58,9 +58,7 @@ test "every court fits a phone of that size or larger, from the first sniff to t
   expect_court_in_view(tab, court.headcount, height)
 
   // Names that don't fit any of the sniffs have the longest assessment.
-  groups = List.filled(court.sniff_limit - 1, "[0]").join(",")
-  file = `{"court":"` + court.name + `","number":99999,"groups":[` + groups + "]}"
-  tab.store(:local, "deodorant-judge.cases", `{"files":[` + file + "]}")
+  store_files(tab, [CaseFile { court, number: 99_999, groups: ada_alone(court.sniff_limit - 1) }])
   sniff(tab, "")
   expect_court_in_view(tab, court.headcount, height)
   pick(tab, if tab.has_text(css(".inked"), "passes") { "Ada Bo Cleo" } else { "Bo Cleo Ada" })
@@ -114,9 +112,7 @@ fn closed_file(court: Court, number: CaseNumber, outcome: Outcome) -> CaseFile {
 
 // Opens Case files with this many of each outcome in one court.
 fn open_tallies(tab: BrowserTab, court: Court, count: Size) {
-  files =
-    List.filled_by(3 * count, at => json.encode(closed_file(court, 1 + at, Outcome.all[at % 3])))
-  tab.store(:local, "deodorant-judge.cases", `{"files":[` + files.join(",") + "]}")
+  store_files(tab, List.filled_by(3 * count, at => closed_file(court, 1 + at, Outcome.all[at % 3])))
   tab.click("Case files")
   wait(1s)
   expect tally_of(tab, court.title) == List.filled(3, "{count}")

@@ -2,6 +2,8 @@ import test_tabs { css, wait }
 import ./playing {
   guess, listed, look_at_files, night_case, open_case_two, open_muted, pick, small_case, sniff,
 }
+import ./smell { everyone }
+import ./test_saves { save_of, store_text, stored_text }
 
 with test_tabs
 
@@ -115,11 +117,10 @@ test "the title and the row follow another tab, and the title follows a change o
 
 test "a thousand open cases are counted as their own pages are, and looking changes none" {
   set_time_limit(120s)
-  groups = List.filled_by(12, at => "[{at}]").join(",")
-  files = List.filled_by(1000, at => `{"number":` + "{101 + at}" + `,"groups":[` + groups + "]}")
-  saved = `{"files":[` + files.join(",") + "]}"
+  groups = everyone()[..12].map(person => List.filled(1, person))
+  saved = save_of(List.filled_by(1000, at => CaseFile { number: 101 + at, groups }))
   tab = open_case_two()
-  tab.store(:local, "deodorant-judge.cases", saved)
+  store_text(tab, saved)
   tab.click("Case files")
   counts = tab.texts(css(".files .count")).reversed()
   expect counts.size == 1000
@@ -128,5 +129,5 @@ test "a thousand open cases are counted as their own pages are, and looking chan
     expect tab.texts(css(".remaining")) == [counts[at]]
   }
 
-  expect tab.stored(:local, "deodorant-judge.cases") == saved
+  expect stored_text(tab) == saved
 }

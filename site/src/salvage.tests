@@ -1,5 +1,6 @@
 import ./damage { Damage }
 import ./summary { Summary, summaries_of }
+import ./test_saves { save_of_texts }
 import ./trial { Case, CaseNumber }
 
 fn high(number: CaseNumber) -> Case { Case { court: :high, number } }
@@ -29,7 +30,7 @@ test "a save gives back every file that can be read, in order" (entries: List<En
     }
   }
 
-  expect (read_archive(`{"files":[` + texts.join(",") + "]}") else Archive()).files == sound
+  expect (read_archive(save_of_texts(texts)) else Archive()).files == sound
 }
 
 expect read_archive(`{"files":[{"number":2},{"numb`) is none

@@ -1,9 +1,11 @@
 // What becomes of moves that storage didn't take at first.
 import test_tabs { BrowserTab, css, open_blank_tab, wait }
+import ./case_file { CaseFile }
 import ./playing {
   look_at_files, name_culprits, night_case, open_case_two, open_muted, pick, save_warning, sitting,
   sniff, sniff_unsaved,
 }
+import ./test_saves { store_files, store_text, stored_text, unread_text }
 
 with test_tabs
 
@@ -18,7 +20,7 @@ test "a save has each kind of move, in the text that it has always had" {
   tab.click("Accuse")
   tab.click("Accuse them")
   expect tab.texts(css(".stamp")) == ["lucky"]
-  expect tab.stored(:local, "deodorant-judge.cases")
+  expect stored_text(tab)
     == `{"files":[{"court":"high","number":2,"groups":[[2]],"advised":[1],"marks":[]},{"court":"night","number":594,"groups":[[2,4]],"advised":[],"accusation":{"first":2,"second":4,"cologne":5},"marks":[{"person":0,"role":"cologne"}]}]}`
 }
 
@@ -106,8 +108,7 @@ test "a warning that was dismissed comes back with the next move that can't be s
 test "a tab that didn't hear another's save still doesn't write over it" {
   tab = open_case_two()
   sniff_unsaved(tab, "Otto")
-  others = `{"files":[{"number":2,"groups":[[0]]},{"number":3,"groups":[[0]]}]}`
-  tab.store(:local, "deodorant-judge.cases", others, is_heard: false)
+  store_files(tab, [2, 3].map(number => CaseFile { number, groups: [[0]] }), is_heard: false)
   sniff(tab, "Bo")
   expect tab.has_text(css("body"), "dropped")
   fresh = open_case_two()
@@ -122,10 +123,10 @@ test "unsaved moves outlast a save that's cleared or cut short, and even a free 
   tab.click("Ask the clerk (3)")
   tab.set_storage_full(false)
   text: Text? = each(none, some(`{"files":[{"numb`))
-  tab.store(:local, "deodorant-judge.cases", text)
+  store_text(tab, text)
   tab.click("Ask the clerk (2)")
   expect look_at_files(open_case_two())[1] == "1 sniff, 1 hint"
-  expect tab.stored(:local, "deodorant-judge.cases.unread") == text
+  expect unread_text(tab) == text
 }
 
 // The rest is a plain model of saving, written from README.md. Two tabs play two Night Court cases,
@@ -184,8 +185,7 @@ fn expect_to_show(tab: BrowserTab, moves: [Played]) {
 
 test "each move is saved or its tab says that it isn't, and no saved move is lost" (steps: Steps) {
   set_time_limit(120s)
-  files = `{"court":"night","number":594},{"court":"night","number":595}`
-  open_blank_tab().store(:local, "deodorant-judge.cases", `{"files":[` + files + "]}")
+  store_files(open_blank_tab(), [594, 595].map(number => CaseFile { court: :night, number }))
   tabs = [open_both_cases(), open_both_cases()]
   var saved = List.filled(2, List<Played>()), unsaved = List.filled(2, saved)
   for at, step in steps {

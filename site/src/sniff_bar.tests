@@ -1,5 +1,6 @@
 import test_tabs { BrowserTab, css }
 import ./playing { guess, look_at_files, open_case_two, pick, prove_case_two, sniff }
+import ./test_saves { store_text }
 
 with test_tabs
 
@@ -100,8 +101,7 @@ test "a hint fills only its own tab's booth, and another tab can hear it again f
 
 test "a hint that a saved case was charged twice for stays charged, but isn't a third time" {
   tab = open_case_two()
-  file = `{"number":2,"groups":[[2],[2],[2]],"advised":[1,2]}`
-  tab.store(:local, "deodorant-judge.cases", `{"files":[` + file + "]}")
+  store_text(tab, `{"files":[{"number":2,"groups":[[2],[2],[2]],"advised":[1,2]}]}`)
   expect ask_clerk(tab, 1) == "ABCDEFGHIJ" and look_at_files(tab)[1] == "3 sniffs, 2 hints"
 }
 

@@ -1,5 +1,7 @@
 import test_tabs { BrowserTab, css, wait }
+import ./case_file { CaseFile }
 import ./playing { open_case_two, pick, sniff }
+import ./test_saves { ada_alone, store_files }
 
 with test_tabs
 
@@ -60,8 +62,7 @@ test "with two tabs on a case, each one's judge acts out only the verdict on its
   (first, second) =
     each((("Cleo", "stinks"), ("Bo", "passes")), (("Bo", "passes"), ("Cleo", "stinks")))
   (one, other) = (open_case_two(), open_case_two())
-  spent = List.filled(12 - sniffs_left, "[0]").join(",")
-  one.store(:local, "deodorant-judge.cases", `{"files":[{"number":2,"groups":[` + spent + "]}]}")
+  store_files(one, [CaseFile { number: 2, groups: ada_alone(12 - sniffs_left) }])
   pick(one, first.0)
   pick(other, second.0)
   one.click("Sniff")
