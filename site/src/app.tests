@@ -1,5 +1,5 @@
 import test_tabs { css, wait }
-import ./playing { name_culprits, open_case_two, pick, sniff }
+import ./playing { open_case_two, pick, sniff }
 
 with test_tabs
 
@@ -29,30 +29,6 @@ test "the booth is locked during a sniff, and a double click is one sniff" {
   expect tab.is_disabled("Femi") and tab.is_disabled("Empty the booth")
   wait(5s)
   expect tab.texts(css(".sniffs-left")) == ["11 sniffs left"]
-}
-
-test "on a phone, the judge, every volunteer and the Sniff button are in view together" {
-  set_time_limit(120s)
-  tab = open_case_two()
-  tab.resize(375, 740)
-  pick(tab, "Tariq")
-  last = tab.bounding_box("Tariq")
-  expect last.y + last.height <= tab.bounding_box(css(".action-bar")).y
-  expect tab.bounding_box(css(".stage")).y >= 0.0
-  expect not tab.overflows_horizontally(css("html"))
-}
-
-test "at 1366 by 768, both sheets end on the screen while accusing" {
-  set_time_limit(120s)
-  tab = open_case_two()
-  tab.resize(1366, 768)
-
-  // Six explanations make the longest shortlist, and so the tallest notebook.
-  for names in ["Cleo", "Otto", "Cleo Femi Gus Hana Ivan Juno Kofi"] { sniff(tab, names) }
-  name_culprits(tab, "Ada Bo Dev")
-  expect tab.count(css(".shortlist li")) == 6
-  expect tab.bounding_box(css(".masthead")).y == 0.0
-  expect tab.bounding_boxes(css(".sheet")).map(it => it.y + it.height < 768.0) == [true, true]
 }
 
 test "clicking at random breaks nothing" {

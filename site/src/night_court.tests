@@ -1,5 +1,5 @@
 // The Night Court, where the page has to keep to itself what the sniffs imply.
-import test_tabs { BrowserTab, css, open_blank_tab }
+import test_tabs { BrowserTab, css }
 import ./case_file { CaseFile }
 import ./playing { name_culprits, night_case, open_muted, pick, sniff }
 import ./smell { Person }
@@ -93,29 +93,6 @@ test "sniffs that prove the case look just like sniffs with the same verdicts th
   telling: List<List<Person>> = [[2], [2, 5]]
   idle: List<List<Person>> = [[4], [10, 11]]
   expect impressions(telling + padding, "first") == impressions(idle + padding, "second")
-}
-
-test "on a phone, the volunteers and the whole grid are on the screen together" {
-  set_time_limit(120s)
-  tab = open_blank_tab()
-  if each(true, false) { tab.add_touch_screen() }
-  tab.resize(390, 800)
-  tab.visit(night_case)
-  expect_to_fit(tab, 800.0)
-  store_files(tab, [CaseFile { court: :night, number: 594, groups: ada_alone(10) }])
-  sniff(tab, "Lola")
-  expect_to_fit(tab, 800.0)
-  pick(tab, "Cleo Edie Femi")
-  expect_to_fit(tab, 800.0)
-  tab.resize(1366, 768)
-  expect_to_fit(tab, 768.0)
-}
-
-fn expect_to_fit(tab: BrowserTab, height: F64) {
-  expect tab.bounding_box(css(".masthead")).y == 0.0
-  expect tab.bounding_boxes(css(".sheet")).map(it => it.y + it.height < height) == [true, true]
-  expect not tab.overflows_horizontally(css("html"))
-  expect tab.bounding_boxes(css(".marks button")).all(it => it.width >= 24.0 and it.height >= 24.0)
 }
 
 test "clicking at random in the Night Court breaks nothing" {

@@ -1,5 +1,7 @@
-import test_tabs { BrowserTab, css, open_blank_tab, wait }
-import ./playing { name_culprits, night_case, open_case_two, open_muted, pick, sniff }
+import test_tabs { BrowserTab, css, wait }
+import ./playing {
+  name_culprits, night_case, open_case_two, open_muted, open_on_screen, pick, sniff,
+}
 
 with test_tabs
 
@@ -44,10 +46,7 @@ test "a mark is made and rubbed out from the keyboard, which picks nobody" {
 
 test "a mark is made and rubbed out by touch" {
   set_time_limit(120s)
-  tab = open_blank_tab()
-  tab.add_touch_screen()
-  tab.resize(390, 800)
-  tab.visit(night_case)
+  tab = open_on_screen(night_case, 390, 800)
   for is_on in [true, false] {
     tab.tap("Mark Gus not the cologne")
     expect is_marked(tab, "Gus not the cologne") == is_on and tab.count(css(".occupant")) == 0

@@ -1,5 +1,5 @@
 // Steps that the page tests share.
-import test_tabs { BrowserTab, css, open_tab, wait }
+import test_tabs { BrowserTab, css, open_blank_tab, open_tab, wait }
 
 // The sound is turned off, since a test that plays any has to move to Chromium, which is slower.
 pub fn open_muted(address: Str, browser: Str = "tab") -> BrowserTab {
@@ -11,6 +11,15 @@ pub fn open_muted(address: Str, browser: Str = "tab") -> BrowserTab {
 // In the High Court's case 2, Cleo and Otto are the stinkers, and Femi wears the cologne.
 pub fn open_case_two(browser: Str = "tab") -> BrowserTab {
   open_muted("/?case=2", browser: browser)
+}
+
+// A screen has to be set up before the page loads. The sound is left on.
+pub fn open_on_screen(address: Str, width: Int, height: Int, has_touch: Bool = true) -> BrowserTab {
+  tab = open_blank_tab()
+  if has_touch { tab.add_touch_screen() }
+  tab.resize(width, height)
+  tab.visit(address)
+  tab
 }
 
 // In these two, Cleo and Edie are the stinkers, and Femi wears the cologne.

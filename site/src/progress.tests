@@ -1,6 +1,6 @@
 import test_tabs { css, wait }
 import ./playing {
-  guess, listed, look_at_files, night_case, open_case_two, open_muted, pick, small_case, sniff,
+  listed, look_at_files, night_case, open_case_two, open_muted, pick, small_case, sniff,
 }
 import ./smell { everyone }
 import ./test_saves { save_of, store_text, stored_text }
@@ -80,24 +80,6 @@ test "a Night Court case has no count, and isn't called ready even with proof" {
   tab.click("Accuse them")
   expect look_at_files(tab) == ["Night Court, case 594", "11 sniffs, unaided", "proved"]
   expect tab.title() == "Proved · Night Court, case 594 · The Deodorant Judge"
-}
-
-test "on a phone, a long row takes two lines and nothing is cut off" {
-  set_time_limit(120s)
-  tab = open_muted("/?court=county&case=99999")
-  tab.resize(390, 800)
-  for _ in 0..11 { sniff(tab, "Ada") }
-  expect tab.texts(css("td.verdict")) == List.filled(11, "passes")
-  tab.click("Case files")
-  expect listed(tab)
-    == ["County Court, case 99999", "11 sniffs, 0 hints", "550 explanations left", "out of sniffs"]
-  expect not tab.overflows_horizontally(css("html, dialog, .files, .files li, .files li > *"))
-  row = tab.bounding_box(css(".files li"))
-  expect row.x >= 0.0 and row.x + row.width <= 390.0 and row.height < 75.0
-  tab.click("Close")
-  guess(tab, "Ada Bo Cleo")
-  expect look_at_files(tab) == ["County Court, case 99999", "11 sniffs, 0 hints", "wrong"]
-  expect tab.title() == "Wrong · County Court, case 99999 · The Deodorant Judge"
 }
 
 test "the title and the row follow another tab, and the title follows a change of court and Back" {

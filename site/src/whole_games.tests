@@ -2,7 +2,7 @@
 // written from SPEC.md and README.md's tables, and shares no code with the game.
 import random
 import test_tabs { BrowserTab, css }
-import ./playing { look_at_files, name_culprits, open_muted, pick, sniff }
+import ./playing { look_at_files, name_culprits, open_muted, sniff }
 
 with test_tabs
 
