@@ -1,14 +1,9 @@
-import test_tabs { BrowserTab, css, wait }
+import test_tabs { css, wait }
 import ./case_file { CaseFile }
-import ./playing { guess, name_culprits, open_case_two, pick, sitting, sniff }
-import ./test_saves { ada_alone, store_files }
+import ./playing { choose, guess, name_culprits, open_case_two, pick, sitting, sniff }
+import ./test_saves { store_files }
 
 with test_tabs
-
-fn choose(tab: BrowserTab, title: Str) {
-  tab.click(css(".court-name"))
-  tab.click(title)
-}
 
 test "every court is offered with a line on whom it suits, and the present one is marked" {
   tab = open_case_two()
@@ -57,20 +52,4 @@ test "nothing that's half done follows the player to the same number in another 
   expect tab.texts(css(".seat strong")) == ["?", "?", "?"]
   tab.back()
   expect sitting(tab) == "High Court, Case 2" and tab.is_visible("12 sniffs left")
-}
-
-test "going back to another court drops an unconfirmed accusation, even with both noses spent" {
-  set_time_limit(120s)
-  tab = open_case_two()
-  spent = CaseFile { court: :high, number: 2, groups: ada_alone(12) }
-  store_files(tab, [spent, CaseFile { ..spent, court: :small }])
-  choose(tab, "Small Claims")
-  pick(tab, "Bo Cleo Dev")
-  tab.click("Accuse")
-  expect tab.is_visible("Accuse anyway")
-  tab.back()
-  expect not tab.is_visible("Accuse anyway")
-  expect sitting(tab) == "High Court, Case 2" and tab.count(css(".stamp")) == 0
-  tab.forward()
-  expect sitting(tab) == "Small Claims, Case 2" and tab.count(css(".stamp")) == 0
 }

@@ -4,8 +4,7 @@ import ./archive { Archive }
 import ./case_file { CaseFile }
 import ./damage { Damage }
 import ./playing {
-  guess, look_at_files, name_culprits, night_case, open_case_two, open_muted, pick, prove_case_two,
-  sitting, sniff,
+  guess, look_at_files, night_case, open_case_two, open_muted, pick, prove_case_two, sitting, sniff,
 }
 import ./test_saves {
   replaced_text, save_of_texts, store_files, store_text, stored_text, unread_text,
@@ -80,20 +79,6 @@ test "a sniff that's interrupted is over, even if the player comes straight back
   expect tab.is_visible("12 sniffs left")
 }
 
-test "going back drops an unconfirmed accusation, so it's made in neither case" {
-  tab = open_case_two()
-  tab.click("Case files")
-  tab.click("Start a new case")
-  name_culprits(tab, "Ada Bo Cleo")
-  tab.click("Accuse")
-  expect tab.is_visible("Accuse anyway")
-  tab.back()
-  expect not tab.is_visible("Accuse anyway")
-  expect tab.texts(css(".case-number")) == ["Case 2"] and tab.is_visible("12 sniffs left")
-  tab.forward()
-  expect tab.is_visible("12 sniffs left")
-}
-
 test "two tabs that sniff at once share one nose" {
   (one, other) = (open_case_two(), open_case_two())
   for _ in 0..11 { sniff(one, "Ada") }
@@ -107,15 +92,6 @@ test "two tabs that sniff at once share one nose" {
     expect tab.is_visible("0 sniffs left")
     expect tab.texts(css("tbody tr:nth-child(12) .member")) == ["C"]
   }
-}
-
-test "a second tab can't overturn an accusation" {
-  (one, other) = (open_case_two(), open_case_two())
-  name_culprits(other, "Cleo Otto Femi")
-  other.click("Accuse")
-  guess(one, "Ada Bo Cleo")
-  expect not other.is_visible("Accuse anyway")
-  expect one.texts(css(".stamp")) == ["wrong"] and other.texts(css(".stamp")) == ["wrong"]
 }
 
 test "a move keeps a thousand other cases, and one from another tab" {

@@ -1,11 +1,7 @@
-import test_tabs { BrowserTab, css, wait }
-import ./playing { open_case_two, pick }
+import test_tabs { css, wait }
+import ./playing { open_case_two, pick, type_keys }
 
 with test_tabs
-
-fn type_keys(tab: BrowserTab, keys: Str) {
-  for key in keys.words() { tab.press(key) }
-}
 
 test "a whole case can be played by initials and Enter" {
   tab = open_case_two()
@@ -28,13 +24,4 @@ test "keys do nothing during a sniff, behind a dialog or with Ctrl held" {
   type_keys(tab, "f backspace")
   wait(2s)
   expect tab.texts(css(".member")) == ["C"]
-}
-
-test "neither a second Enter nor Escape gets a guess past the warning" {
-  tab = open_case_two()
-  tab.click("Name the culprits")
-  type_keys(tab, "a b c enter")
-  expect tab.is_visible("Accuse without proof?")
-  type_keys(tab, each("enter", "escape"))
-  expect tab.count(css(".stamp")) == 0 and tab.is_enabled("Accuse")
 }

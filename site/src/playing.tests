@@ -47,6 +47,15 @@ pub fn look_at_files(tab: BrowserTab) -> List<Text> {
   parts
 }
 
+pub fn choose(tab: BrowserTab, title: Str) {
+  tab.click(css(".court-name"))
+  tab.click(title)
+}
+
+pub fn type_keys(tab: BrowserTab, keys: Str) {
+  for key in keys.words() { tab.press(key) }
+}
+
 pub fn pick(tab: BrowserTab, names: Str) {
   for name in names.words() { tab.click(name) }
 }
@@ -61,6 +70,9 @@ pub fn sniff(tab: BrowserTab, names: Str) {
   tab.click("Sniff")
   wait(2s)
 }
+
+// The sentence under the names that are picked.
+pub fn assessed(tab: BrowserTab) -> Text { tab.texts(css(".assessment")).join("") }
 
 pub fn guess(tab: BrowserTab, names: Str) {
   name_culprits(tab, names)
