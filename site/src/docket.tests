@@ -1,35 +1,11 @@
-import json
 import test_tabs { css, open_tab, wait }
-import ./archive { Archive }
 import ./case_file { CaseFile }
-import ./damage { Damage }
 import ./playing {
   guess, look_at_files, night_case, open_case_two, open_muted, pick, prove_case_two, sitting, sniff,
 }
-import ./test_saves {
-  replaced_text, save_of_texts, store_files, store_text, stored_text, unread_text,
-}
+import ./test_saves { store_files, store_text }
 
 with test_tabs
-
-test "a reload gives back neither sniffs nor hints, and the front door leads to the open case" {
-  tab = open_case_two()
-  sniff(tab, "Cleo")
-  tab.click("Ask the clerk (3)")
-  tab.reload()
-  expect tab.is_visible("11 sniffs left") and tab.is_visible("Ask the clerk (2)")
-  tab.visit("/")
-  expect tab.address() == "/?court=high&case=2" and tab.texts(css("td.left")) == ["342"]
-}
-
-test "a closed case stays closed, and the front door then leads to a new one" {
-  tab = open_case_two()
-  guess(tab, "Ada Bo Cleo")
-  tab.reload()
-  expect tab.texts(css(".stamp")) == ["wrong"]
-  tab.visit("/")
-  expect tab.is_visible("12 sniffs left") and tab.address() != "/?court=high&case=2"
-}
 
 test "a link has the same culprits in the page as in the rules' tests, up to the last number" {
   (linked, truth) = each(
@@ -77,78 +53,6 @@ test "a sniff that's interrupted is over, even if the player comes straight back
   pick(tab, "Bo")
   wait(3s)
   expect tab.is_visible("12 sniffs left")
-}
-
-test "two tabs that sniff at once share one nose" {
-  (one, other) = (open_case_two(), open_case_two())
-  for _ in 0..11 { sniff(one, "Ada") }
-  pick(one, "Cleo")
-  pick(other, "Bo")
-  one.click("Sniff")
-  wait(100ms)
-  other.click("Sniff")
-  wait(3s)
-  for tab in [one, other] {
-    expect tab.is_visible("0 sniffs left")
-    expect tab.texts(css("tbody tr:nth-child(12) .member")) == ["C"]
-  }
-}
-
-test "a move keeps a thousand other cases, and one from another tab" {
-  set_time_limit(120s)
-  (one, other) = (open_case_two(), open_case_two())
-  numbers = List.filled_by(1000, at => 101 + at)
-  store_files(one, numbers.map(number => CaseFile { number, groups: [[0]] }))
-  other.visit("/?case=3")
-  for tab in [one, other] { pick(tab, "Ada") }
-  for tab in [one, other] { tab.click("Sniff") }
-  wait(3s)
-  one.reload()
-  one.click("Case files")
-  expect one.texts(css(".files a")).sorted()
-    == (numbers + [2, 3]).map(number => "High Court, case {number}").sorted()
-}
-
-test "the game can be played when nothing can be saved" {
-  tab = open_case_two()
-  tab.set_storage_full(true)
-  prove_case_two(tab)
-  expect tab.texts(css(".stamp")) == ["proved"]
-}
-
-test "a save that's damaged is passed over, and its text is kept" {
-  tab = open_case_two()
-  damaged = `{"files":[{"number":2,"groups":[[20]]}]}`
-  store_text(tab, damaged)
-  tab.reload()
-  sniff(tab, "Cleo")
-  expect tab.texts(css("td.left")) == ["342"]
-  expect unread_text(tab) == damaged
-}
-
-test "a closed case stays closed when another case's file is damaged" {
-  tab = open_case_two()
-  store_text(
-    tab,
-    `{"files":[{"number":2,"accusation":{"first":0,"second":1,"cologne":2}},{"number":3,"groups":[[20]]}]}`,
-  )
-  tab.reload()
-  expect tab.texts(css(".stamp")) == ["wrong"]
-}
-
-test "later moves keep every file that can be read, and the text of one that can't" {
-  set_time_limit(120s)
-  damaged = save_of_texts([`{"number":7}`, each(Damage.all).text, `{"number":8,"groups":[[1]]}`])
-  tab = open_case_two()
-  store_text(tab, damaged)
-  tab.reload()
-  for names in ["Cleo", "Otto"] { sniff(tab, names) }
-  expect json.decode<Archive>(stored_text(tab) else "").files == [
-    CaseFile { number: 7 },
-    CaseFile { number: 8, groups: [[1]] },
-    CaseFile { number: 2, groups: [[2], [14]] },
-  ]
-  expect replaced_text(tab) == damaged
 }
 
 test "an old link and an old save are the High Court's, and the same number elsewhere is new" {

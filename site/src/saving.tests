@@ -1,9 +1,9 @@
-// What becomes of moves that storage didn't take at first.
+// That moves reach storage and come back, and what becomes of those that it didn't take at first.
 import test_tabs { BrowserTab, css, open_blank_tab, wait }
 import ./case_file { CaseFile }
 import ./playing {
-  look_at_files, name_culprits, night_case, open_case_two, open_muted, pick, save_warning, sitting,
-  sniff, sniff_unsaved,
+  guess, look_at_files, name_culprits, night_case, open_case_two, open_muted, pick, prove_case_two,
+  save_warning, sitting, sniff, sniff_unsaved,
 }
 import ./test_saves { store_files, store_text, stored_text, unread_text }
 
@@ -22,6 +22,62 @@ test "a save has each kind of move, in the text that it has always had" {
   expect tab.texts(css(".stamp")) == ["lucky"]
   expect stored_text(tab)
     == `{"files":[{"court":"high","number":2,"groups":[[2]],"advised":[1],"marks":[]},{"court":"night","number":594,"groups":[[2,4]],"advised":[],"accusation":{"first":2,"second":4,"cologne":5},"marks":[{"person":0,"role":"cologne"}]}]}`
+}
+
+test "a reload gives back neither sniffs nor hints, and the front door leads to the open case" {
+  tab = open_case_two()
+  sniff(tab, "Cleo")
+  tab.click("Ask the clerk (3)")
+  tab.reload()
+  expect tab.is_visible("11 sniffs left") and tab.is_visible("Ask the clerk (2)")
+  tab.visit("/")
+  expect tab.address() == "/?court=high&case=2" and tab.texts(css("td.left")) == ["342"]
+}
+
+test "a closed case stays closed, and the front door then leads to a new one" {
+  tab = open_case_two()
+  guess(tab, "Ada Bo Cleo")
+  tab.reload()
+  expect tab.texts(css(".stamp")) == ["wrong"]
+  tab.visit("/")
+  expect tab.is_visible("12 sniffs left") and tab.address() != "/?court=high&case=2"
+}
+
+test "two tabs that sniff at once share one nose" {
+  (one, other) = (open_case_two(), open_case_two())
+  for _ in 0..11 { sniff(one, "Ada") }
+  pick(one, "Cleo")
+  pick(other, "Bo")
+  one.click("Sniff")
+  wait(100ms)
+  other.click("Sniff")
+  wait(3s)
+  for tab in [one, other] {
+    expect tab.is_visible("0 sniffs left")
+    expect tab.texts(css("tbody tr:nth-child(12) .member")) == ["C"]
+  }
+}
+
+test "a move keeps a thousand other cases, and one from another tab" {
+  set_time_limit(120s)
+  (one, other) = (open_case_two(), open_case_two())
+  numbers = List.filled_by(1000, at => 101 + at)
+  store_files(one, numbers.map(number => CaseFile { number, groups: [[0]] }))
+  other.visit("/?case=3")
+  for tab in [one, other] { pick(tab, "Ada") }
+  for tab in [one, other] { tab.click("Sniff") }
+  wait(3s)
+  one.reload()
+  one.click("Case files")
+  expect one.texts(css(".files a")).sorted()
+    == (numbers + [2, 3]).map(number => "High Court, case {number}").sorted()
+}
+
+test "the game can be played when nothing can be saved" {
+  tab = open_case_two()
+  tab.set_storage_full(true)
+  prove_case_two(tab)
+  expect tab.texts(css(".stamp")) == ["proved"]
 }
 
 test "once there's room, a move saves all that its tab has played, and keeps another tab's case" {
