@@ -89,3 +89,16 @@ test "a group that was picked but never sniffed isn't left in the grid beside th
   expect tab.texts(css(".stamp")) == ["lucky"]
   expect tab.count(css("tbody tr:nth-child(2) .member")) == 0
 }
+
+test "the report says how the clerk would have done" {
+  tab = open_case_two()
+  prove_case_two(tab)
+  expect tab.is_visible("The clerk, working alone, would have proved it in 12 sniffs.")
+}
+
+test "the report admits it when the clerk would have been left with a coin toss" {
+  tab = open_case_two()
+  tab.visit("/?case=137")
+  guess(tab, "Ada Bo Cleo")
+  expect tab.is_visible("This was a hard one: even the clerk would have had to guess among 2.")
+}
