@@ -1,5 +1,5 @@
 import test_tabs { css }
-import ./playing { guess, open_case_two, prove_case_two, sitting, sniff, tally_of }
+import ./playing { guess, open_case_two, prove_case_two, sitting, sniff, sniff_booth, tally_of }
 import ./test_saves { store_text }
 
 with test_tabs
@@ -22,7 +22,7 @@ test "the files count each outcome, and lead back to a case that was left open" 
 
   tab.visit("/?case=4")
   tab.click("Ask the clerk (3)")
-  sniff(tab, "")
+  sniff_booth(tab)
   tab.click("Case files")
   tab.click("Start a new case")
   expect tab.is_visible("12 sniffs left")

@@ -17,7 +17,7 @@ test "the seats fill in turn, and the accusation waits for all three" {
 
 test "the cologne wearer can be named first" {
   tab = open_case_two()
-  name_culprits(tab, "")
+  tab.click("Name the culprits")
   tab.click("Cologne wearer: nobody")
   pick(tab, "Femi Bo")
   expect tab.texts(css(".seat strong")) == ["Bo", "?", "Femi"]

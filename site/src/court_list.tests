@@ -48,7 +48,7 @@ test "nothing that's half done follows the player to the same number in another 
   wait(3s)
   expect sitting(tab) == "Small Claims, Case 2" and tab.is_visible("10 sniffs left")
   expect tab.count(css(".occupant, .member")) == 0
-  name_culprits(tab, "")
+  tab.click("Name the culprits")
   expect tab.texts(css(".seat strong")) == ["?", "?", "?"]
   tab.back()
   expect sitting(tab) == "High Court, Case 2" and tab.is_visible("12 sniffs left")

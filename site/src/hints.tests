@@ -1,5 +1,5 @@
 import test_tabs { BrowserTab, css }
-import ./playing { look_at_files, open_case_two, sniff }
+import ./playing { look_at_files, open_case_two, sniff, sniff_booth }
 import ./test_saves { store_text }
 
 with test_tabs
@@ -12,7 +12,7 @@ test "the clerk advises on three sniffs, and repeats herself for free" {
     tab.click("Empty the booth")
     tab.click("Ask the clerk ({left - 1})")
     expect not advice.is_empty() and tab.texts(css(".penciled .member")) == advice
-    sniff(tab, "")
+    sniff_booth(tab)
   }
 
   expect tab.is_disabled("Ask the clerk (0)")
@@ -31,7 +31,7 @@ test "a hint is free again until a sniff rules something out, and then it's new"
   sniff(tab, "Cleo")
   expect ask_clerk(tab, 3) == "ABCDEFGHIJ"
   tab.click("Reuse group 1")
-  sniff(tab, "")
+  sniff_booth(tab)
   tab.reload()
   expect ask_clerk(tab, 2) == "ABCDEFGHIJ" and look_at_files(tab)[1] == "2 sniffs, 1 hint"
   sniff(tab, "Otto")

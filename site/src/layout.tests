@@ -3,7 +3,7 @@ import test_tabs { BrowserTab, css, wait }
 import ./case_file { CaseFile }
 import ./playing {
   guess, listed, look_at_files, name_culprits, night_case, open_case_two, open_muted,
-  open_on_screen, pick, sniff, tally_of,
+  open_on_screen, pick, sniff, sniff_booth, tally_of,
 }
 import ./smell { Explanation }
 import ./test_saves { ada_alone, store_files }
@@ -53,7 +53,7 @@ test "at 390 by 664, the bar hides none of the High Court's twenty" {
   expect_court_in_view(tab, 20, 664)
   pick(tab, "Cleo")
   expect_court_in_view(tab, 20, 664)
-  sniff(tab, "")
+  sniff_booth(tab)
   expect_court_in_view(tab, 20, 664)
   name_culprits(tab, "Ada Bo Cleo")
   expect_court_in_view(tab, 20, 664)
@@ -74,7 +74,7 @@ test "every court fits a phone of that size or larger, from the first sniff to t
 
   // Names that don't fit any of the sniffs have the longest assessment.
   store_files(tab, [CaseFile { court, number: 99_999, groups: ada_alone(court.sniff_limit - 1) }])
-  sniff(tab, "")
+  sniff_booth(tab)
   expect_court_in_view(tab, court.headcount, height)
   pick(tab, if tab.has_text(css(".inked"), "passes") { "Ada Bo Cleo" } else { "Bo Cleo Ada" })
   expect court == :night or tab.has_text(css(".assessment"), "doesn't fit sniffs 1, 2, 3")

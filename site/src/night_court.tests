@@ -1,7 +1,7 @@
 // The Night Court, where the page has to keep to itself what the sniffs imply.
 import test_tabs { BrowserTab, css }
 import ./case_file { CaseFile }
-import ./playing { name_culprits, night_case, open_muted, pick, sniff }
+import ./playing { name_culprits, night_case, open_muted, pick, sniff, sniff_booth }
 import ./smell { Person }
 import ./test_saves { ada_alone, store_files }
 
@@ -22,7 +22,7 @@ test "proof goes unremarked until the accusation, and then the full notebook app
   expect tab.texts(css(".speech span"))
     == ["Either they are all fresh, or the cologne is covering for someone."]
 
-  name_culprits(tab, "")
+  tab.click("Name the culprits")
   for names in ["Ada Bo Dev", "Cleo Edie Femi"] {
     pick(tab, names)
     expect tab.count(css(aids)) == 0
@@ -71,7 +71,7 @@ fn impressions(groups: [List<Person>], browser: Str) -> List<(Text, List<Int>)> 
   store_files(tab, [CaseFile { court: :night, number: 594, groups }])
   pick(tab, "Edie")
   var seen: List<(Text, List<Int>)> = [impression(tab)]
-  sniff(tab, "")
+  sniff_booth(tab)
   seen.push(impression(tab))
   name_culprits(tab, "Cleo Edie Femi")
   seen.push(impression(tab))

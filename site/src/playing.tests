@@ -65,10 +65,15 @@ pub fn name_culprits(tab: BrowserTab, names: Str) {
   pick(tab, names)
 }
 
-pub fn sniff(tab: BrowserTab, names: Str) {
-  pick(tab, names)
+// Sniffs whoever is in the booth already, and waits for the verdict.
+pub fn sniff_booth(tab: BrowserTab) {
   tab.click("Sniff")
   wait(2s)
+}
+
+pub fn sniff(tab: BrowserTab, names: Str) {
+  pick(tab, names)
+  sniff_booth(tab)
 }
 
 // The sentence under the names that are picked.

@@ -1,5 +1,5 @@
 import test_tabs { css }
-import ./playing { open_case_two, pick, sniff }
+import ./playing { open_case_two, pick, sniff, sniff_booth }
 
 with test_tabs
 
@@ -11,7 +11,7 @@ test "the forecast is what the notebook then shows" {
   expect tab.texts(css(".branches span")) == ["630 left if it stinks", "2,790 if it passes"]
   expect tab.attribute(css(".balance .stinks"), "style") is some(left) and left.contains("630")
   expect tab.attribute(css(".balance .passes"), "style") is some(right) and right.contains("2790")
-  sniff(tab, "")
+  sniff_booth(tab)
   expect tab.texts(css(".remaining")) == ["630 explanations left"]
 }
 
@@ -30,7 +30,7 @@ test "a group that would settle the case isn't called a waste, and then there's 
   pick(tab, "Cleo Femi")
   expect tab.texts(css(".branches span")) == ["1 left if it stinks", "1 if it passes"]
   expect tab.is_enabled("Ask the clerk (3)")
-  sniff(tab, "")
+  sniff_booth(tab)
   tab.click("Test a group")
   expect tab.is_disabled("Ask the clerk (3)")
 }
