@@ -1,8 +1,8 @@
 // How the judge acts and what he says. It depends only on what the player already knows, so no
 // wince gives away how many stinkers there are, or whether the cologne was there.
-import ./cast { spelled }
 import ./courts { Court }
 import ./notebook { Sniff }
+import ./phrases { spelled }
 import ./smell { Verdict }
 import ./trial { Outcome }
 

@@ -3,6 +3,7 @@ import extra/data_table
 import widgets/dialog
 import ./courts { Court }
 import ./docket
+import ./phrases { case_name, effort, explanations_left }
 import ./progress { status_of }
 import ./saving
 import ./summary { Summary, summaries_of, tally }
@@ -21,15 +22,10 @@ pub view CaseList(on.close) {
       for summary in @summaries {
         status = status_of(summary)
         <li class.open={summary.outcome is none}>
-          <a href={docket.link_to(summary.case)} on.click={on.close()}>
-            "{summary.case.court.title}, case {summary.case.number}"
-          </a>
+          <a href={docket.link_to(summary.case)} on.click={on.close()}>{case_name(summary.case)}</a>
           <span class="muted">{effort(summary)}</span>
           if summary.remaining is some(count) {
-            <span class="count">
-              {count.with_commas()}
-              if count == 1 { " explanation left" } else { " explanations left" }
-            </span>
+            <span class="count">"{count.with_commas()} {explanations_left(count)}"</span>
           }
           <b class={status.name}>{status.label}</b>
         </li>
@@ -69,14 +65,4 @@ view Tallies(summaries: [Summary]) {
       }
     }
   </data_table.Table>
-}
-
-pub fn effort(summary: Summary) -> Text {
-  hints = if summary.case.court.is_aided {
-    summary.hints.with_noun("hint", "hints")
-  } else {
-    "unaided"
-  }
-
-  "{summary.sniffs.with_noun("sniff", "sniffs")}, {hints}"
 }

@@ -1,4 +1,5 @@
 // Who the volunteers are. Their initials run from A to T, and their looks are no clue to anything.
+import ./phrases { in_words }
 import ./smell { Person }
 
 // The paths are drawn behind and in front of a head that has a radius of 22.
@@ -49,18 +50,3 @@ pub fn initial_of(person: Person) -> Text { volunteer(person).called.first_bytes
 
 // Lists people as a sentence would, as in "Ada, Bo and Cleo".
 pub fn names_of(people: [Person]) -> Text { in_words(people.map(name_of)) }
-
-pub fn in_words(items: [Text]) -> Text {
-  last = items.last() else return "nobody"
-  if items.size == 1 { last } else { "{items[..items.size - 1].join(", ")} and {last}" }
-}
-
-// A court's numbers, as a sentence would have them.
-pub table spelled(number: Int) -> Text {
-  8    => "eight"
-  10   => "ten"
-  11   => "eleven"
-  12   => "twelve"
-  20   => "twenty"
-  else => "{number}"
-}

@@ -1,11 +1,11 @@
 // How to play.
 import widgets/dialog
 import widgets/shortcuts { KeyCaps }
-import ./cast { spelled }
 import ./courts { Court }
 import ./figure { Portrait }
 import ./keys { key_of }
 import ./notebook { Notebook }
+import ./phrases { spelled }
 import ./smell { Explanation, Group, Person }
 
 // The examples get their verdicts from the real rule, on this made-up case. Every court calls

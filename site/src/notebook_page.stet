@@ -3,6 +3,7 @@ import ./cast { name_of, names_of }
 import ./game
 import ./notebook { Notebook }
 import ./pencil { FixedMarks }
+import ./phrases { explanations_left }
 import ./smell { Explanation, Person }
 import ./sniff_grid { SniffGrid }
 import ./wording { describe }
@@ -16,7 +17,7 @@ pub view NotebookPage() {
       if game.notebook?.remaining.size is some(count) {
         <p class="remaining">
           <strong>{count.with_commas()}</strong>
-          if count == 1 { " explanation left" } else { " explanations left" }
+          " {explanations_left(count)}"
         </p>
       }
     </header>

@@ -1,5 +1,6 @@
 // How far a case has got, as its row in Case files and the tab's title say.
 import ./case_file { CaseFile }
+import ./phrases { case_name }
 import ./summary { Summary, summary_of }
 import ./trial { culprits_of }
 
@@ -33,7 +34,7 @@ pub fn title_of(summary: Summary) -> Text {
     status.headline
   }
 
-  "{news} · {summary.case.court.title}, case {summary.case.number} · The Deodorant Judge"
+  "{news} · {case_name(summary.case)} · The Deodorant Judge"
 }
 
 // The status is the first that applies to the case as its own page has it.

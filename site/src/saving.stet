@@ -4,6 +4,7 @@ import storage
 import widgets/toasts
 import ./archive { Archive }
 import ./case_file { Move }
+import ./phrases { case_name }
 import ./salvage { read_archive }
 import ./shelf { Shelf }
 import ./trial { Case }
@@ -47,7 +48,7 @@ pub fn catch_up() {
 }
 
 fn warn_of_dropped_moves(cases: [Case]) {
-  names = cases.map(it => "{it.court.title}, case {it.number}").join(" and in ")
+  names = cases.map(case_name).join(" and in ")
   toasts.show(
     "Another tab has moved in {names}, so the moves that this tab couldn't save there were dropped.",
     kind: :warning,

@@ -2,9 +2,9 @@
 import browser
 import icons { Icon }
 import widgets/toasts
-import ./case_list { effort }
 import ./docket
 import ./game
+import ./phrases { case_name, effort }
 import ./smell { Verdict }
 import ./summary { summary_of }
 import ./trial { Outcome }
@@ -22,7 +22,7 @@ table emoji(verdict: Verdict) -> Str {
 
 fn copy_result(outcome: Outcome) {
   lines = [
-    "The Deodorant Judge, {docket.court.title}, case {docket.case.number}: {outcome.name} ({effort(summary_of(docket.file))})",
+    "The Deodorant Judge, {case_name(docket.case)}: {outcome.name} ({effort(summary_of(docket.file))})",
     game.sniffs.map(sniff => emoji(sniff.verdict)).join(""),
     "{window.origin}{window.location.pathname}{docket.link_to(docket.case)}",
   ]

@@ -1,8 +1,9 @@
 // The sentences that tell the player what the evidence shows.
-import ./cast { in_words, name_of }
+import ./cast { name_of }
 import ./clerk
 import ./courts { Court }
 import ./notebook { Notebook, fits, is_only_fit }
+import ./phrases { in_words }
 import ./smell { Explanation }
 import ./trial { Report }
 
