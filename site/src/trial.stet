@@ -1,5 +1,4 @@
 // One case as it's tried: a hidden truth, up to a dozen sniffs, one accusation and a report.
-import json { Json }
 import random
 import ./courts { Court }
 import ./notebook { Notebook, Sniff, fits, is_only_fit }
@@ -13,7 +12,6 @@ pub type CaseNumber = Int where 1 <= it <= last_case_number
 pub data Case { court: Court, number: CaseNumber }
 
 pub type Outcome = proved | lucky | wrong
-pub Outcome is Json
 
 pub data Report {
   outcome: Outcome,
