@@ -27,6 +27,7 @@ test "a Small Claims case starts with eight volunteers, and the others' keys do 
   expect tab.texts(css(".branches b")) == ["75", "93"]
 }
 
+// This is the example in README.md.
 test "a Small Claims case is proved, shared and followed by another" with test_tabs {
   tab = open_muted(small_case)
   for names in ["Cleo", "Edie", "Cleo Femi"] { sniff(tab, names) }
@@ -35,6 +36,10 @@ test "a Small Claims case is proved, shared and followed by another" with test_t
   pick(tab, "Cleo Edie Femi")
   tab.click("Accuse")
   expect tab.texts(css(".stamp")) == ["proved"]
+  expect tab.texts(css(".reasons p"))[..2] == [
+    "Cleo and Edie stink, and Femi wears the cologne.",
+    "You proved it in 3 sniffs. No other explanation fits them.",
+  ]
   tab.click("Challenge a friend")
   [headline, _, link] = (tab.copied() else "").lines() else panic("it has three lines")
   expect headline == "The Deodorant Judge, Small Claims, case 195: proved (3 sniffs, 0 hints)"
